@@ -1,0 +1,50 @@
+// Points and rectangles, in whatever unit the caller's screen uses.
+
+pub data Point { x: F64, y: F64 }
+
+// x and y are the corner that has the lowest coordinates, which is usually the top left.
+pub data Rect { x: F64, y: F64, width: F64, height: F64 }
+
+// Every distance is squared, and divided by a size. These limits keep that from overflowing.
+const max_coordinate = 1e9
+const min_size = 1e-6
+
+// This is false for a NaN too.
+pub fn Rect.is_in_range(self) -> Bool {
+  @x.abs() <= max_coordinate
+    and @y.abs() <= max_coordinate
+    and min_size <= @width <= max_coordinate
+    and min_size <= @height <= max_coordinate
+}
+
+pub fn Rect.shorter_side(self) -> F64 { min(@width, @height) }
+
+pub fn Rect.area(self) -> Area { @grown(0.0, 0.0) }
+
+// The middle part, which has this fraction of the width and of the height.
+pub fn Rect.middle(self, fraction: F64) -> Area {
+  inset = (1.0 - fraction) / 2.0
+  @grown(-inset * @width, -inset * @height)
+}
+
+// The rectangle and a margin around it, which is this multiple of its shorter side.
+pub fn Rect.with_margin(self, multiple: F64) -> Area {
+  margin = multiple * @shorter_side()
+  @grown(margin, margin)
+}
+
+fn Rect.grown(self, dx: F64, dy: F64) -> Area {
+  Area { left: @x - dx, top: @y - dy, right: @x + @width + dx, bottom: @y + @height + dy }
+}
+
+// A rectangle that's given by its edges, so that testing it involves no rounding. The edges are
+// part of it.
+pub data Area { left: F64, top: F64, right: F64, bottom: F64 }
+
+pub fn Area.contains(self, point: Point) -> Bool {
+  @left <= point.x <= @right and @top <= point.y <= @bottom
+}
+
+pub fn Area.overlaps(self, other: Area) -> Bool {
+  @left <= other.right and other.left <= @right and @top <= other.bottom and other.top <= @bottom
+}

@@ -1,0 +1,58 @@
+// The targets on a screen, and the parts of it that learning can't take from them or give to them.
+
+import ./geometry { Area, Rect }
+
+pub data Target { id: Text, bounds: Rect, is_enabled: Bool = true }
+
+pub type LayoutError =
+  | bad_bounds(id: Text)
+  | duplicate_id(id: Text)
+  | centers_overlap(first: Text, second: Text)
+
+LayoutError is Shown {
+  fn text(self) -> Text {
+    match self {
+      :bad_bounds(id) => "target {id} needs a position within 1e9 of 0, and sides from 1e-6 to 1e9"
+      :duplicate_id(id) => "two targets have the id {id}"
+      :centers_overlap(first, second) => "the protected centers of {first} and {second} overlap"
+    }
+  }
+}
+
+// A tap in `center` always goes to this target, and one outside `reach` never does.
+pub data Place { target: Target, center: Area, reach: Area }
+
+pub type Layout { pub readonly places: List<Place> }
+
+pub fn Layout.new(targets: [Target], protected_fraction: F64, reach: F64) -> Layout {
+  var places = List<Place>()
+  for target in targets {
+    if not target.bounds.is_in_range() { fail LayoutError.bad_bounds(target.id) }
+    center = target.bounds.middle(protected_fraction)
+    for earlier in places {
+      if earlier.target.id == target.id { fail LayoutError.duplicate_id(target.id) }
+
+      // A tap in both centers would have to select both targets.
+      if earlier.center.overlaps(center) {
+        fail LayoutError.centers_overlap(earlier.target.id, target.id)
+      }
+    }
+
+    places.push(Place { target, center, reach: target.bounds.with_margin(reach) })
+  }
+
+  Layout { places }
+}
+
+pub fn Layout.find(self, id: Str) -> Size? { @places.find_where(place => place.target.id == id) }
+
+pub data UnknownTarget { id: Text }
+
+UnknownTarget is Shown {
+  fn text(self) -> Text { "the layout has no target with the id {@id}" }
+}
+
+pub fn Layout.set_enabled(edit self, id: Str, is_enabled: Bool) {
+  at = @find(id) else fail UnknownTarget { id }
+  @places[at].target.is_enabled = is_enabled
+}

@@ -1,0 +1,41 @@
+fn square(id: Str, x: F64) -> Target {
+  Target { id, bounds: Rect { x, y: 0.0, width: 40.0, height: 40.0 } }
+}
+
+test "a target's center and reach follow from its size" {
+  bar = Target { id: "bar", bounds: Rect { x: 100.0, y: 10.0, width: 200.0, height: 40.0 } }
+  layout = Layout([bar], 0.5, 0.75)
+  expect layout.places[0].center == Area { left: 150.0, top: 20.0, right: 250.0, bottom: 40.0 }
+  expect layout.places[0].reach == Area { left: 70.0, top: -20.0, right: 330.0, bottom: 80.0 }
+}
+
+test "two targets can't have one id" {
+  expect Layout([square("a", 0.0), square("a", 40.0)], 0.5, 0.75) fails :duplicate_id("a")
+}
+
+test "targets may overlap, but their centers may not even touch" {
+  expect Layout([square("a", 0.0), square("b", 20.5)], 0.5, 0.75) succeeds
+  expect Layout([square("a", 0.0), square("b", 20.0)], 0.5, 0.75) fails :centers_overlap("a", "b")
+}
+
+test "bounds that can't be worked with are refused" {
+  var target = square("a", 0.0)
+  huge = each(F64.nan(), F64.infinity(), 2e9, -2e9)
+  match each(0..6) {
+    0 => target.bounds.x = huge
+    1 => target.bounds.y = huge
+    2 => target.bounds.width = huge
+    3 => target.bounds.height = huge
+    4 => target.bounds.width = 0.0
+    else => target.bounds.height = -1.0
+  }
+
+  expect Layout([target], 0.5, 0.75) fails :bad_bounds("a")
+}
+
+test "a target is disabled by its id" {
+  var layout = Layout([square("a", 0.0), square("b", 40.0)], 0.5, 0.75)
+  layout.set_enabled("b", false)
+  expect layout.places.map(place => place.target.is_enabled) == [true, false]
+  expect layout.set_enabled("c", false) fails UnknownTarget { id: "c" }
+}
