@@ -10,25 +10,25 @@ const max_coordinate = 1e9
 const min_size = 1e-6
 
 // This is false for a NaN too.
-pub fn Rect.is_in_range(self) -> Bool {
+internal fn Rect.is_in_range(self) -> Bool {
   @x.abs() <= max_coordinate
     and @y.abs() <= max_coordinate
     and min_size <= @width <= max_coordinate
     and min_size <= @height <= max_coordinate
 }
 
-pub fn Rect.shorter_side(self) -> F64 { min(@width, @height) }
+internal fn Rect.shorter_side(self) -> F64 { min(@width, @height) }
 
-pub fn Rect.area(self) -> Area { @grown(0.0, 0.0) }
+internal fn Rect.area(self) -> Area { @grown(0.0, 0.0) }
 
 // The middle part, which has this fraction of the width and of the height.
-pub fn Rect.middle(self, fraction: F64) -> Area {
+internal fn Rect.middle(self, fraction: F64) -> Area {
   inset = (1.0 - fraction) / 2.0
   @grown(-inset * @width, -inset * @height)
 }
 
 // The rectangle and a margin around it, which is this multiple of its shorter side.
-pub fn Rect.with_margin(self, multiple: F64) -> Area {
+internal fn Rect.with_margin(self, multiple: F64) -> Area {
   margin = multiple * @shorter_side()
   @grown(margin, margin)
 }
@@ -39,12 +39,24 @@ fn Rect.grown(self, dx: F64, dy: F64) -> Area {
 
 // A rectangle that's given by its edges, so that testing it involves no rounding. The edges are
 // part of it.
-pub data Area { left: F64, top: F64, right: F64, bottom: F64 }
+internal data Area { left: F64, top: F64, right: F64, bottom: F64 }
 
-pub fn Area.contains(self, point: Point) -> Bool {
+internal fn Area.contains(self, point: Point) -> Bool {
   @left <= point.x <= @right and @top <= point.y <= @bottom
 }
 
-pub fn Area.overlaps(self, other: Area) -> Bool {
+internal fn Area.overlaps(self, other: Area) -> Bool {
   @left <= other.right and other.left <= @right and @top <= other.bottom and other.top <= @bottom
+}
+
+// This is 0 for a point inside.
+internal fn Area.distance_to(self, point: Point) -> F64 {
+  @gap(Area { left: point.x, top: point.y, right: point.x, bottom: point.y })
+}
+
+// The distance between the nearest points of two areas.
+internal fn Area.gap(self, other: Area) -> F64 {
+  dx = max(max(other.left - @right, @left - other.right), 0.0)
+  dy = max(max(other.top - @bottom, @top - other.bottom), 0.0)
+  (dx * dx + dy * dy).sqrt()
 }

@@ -1,6 +1,6 @@
 // The targets on a screen, and the parts of it that learning can't take from them or give to them.
 
-import ./geometry { Area, Rect }
+import ./geometry { Area, Point, Rect }
 
 pub data Target { id: Text, bounds: Rect, is_enabled: Bool = true }
 
@@ -45,6 +45,10 @@ pub fn Layout.new(targets: [Target], protected_fraction: F64, reach: F64) -> Lay
 }
 
 pub fn Layout.find(self, id: Str) -> Size? { @places.find_where(place => place.target.id == id) }
+
+pub fn Layout.near(self, point: Point) -> List<Place> {
+  @places.filter(place => place.reach.contains(point))
+}
 
 pub data UnknownTarget { id: Text }
 

@@ -1,0 +1,47 @@
+// Decides what a tap selects, given the targets near it and what each of them costs.
+
+import ./geometry { Point }
+import ./layout { Place }
+
+// The likelihoods of all the targets within reach of a tap, enabled or not, add up to 1.
+pub data Candidate { id: Text, likelihood: F64 }
+
+pub data Choice {
+  // This is none if no target is within reach, or if the tap was meant for a disabled one.
+  selected: Candidate?,
+  // The other enabled targets within reach, with the likeliest first.
+  runners_up: List<Candidate>,
+  // Whether the first runner-up is nearly as likely. A tap in a protected center is never close.
+  is_close: Bool,
+}
+
+pub fn decide(nearby: [Place], costs: [F64], point: Point, close_ratio: F64) -> Choice {
+  require costs.size == nearby.size
+
+  protected = nearby.find_where(place => place.center.contains(point))
+  winner = protected
+    else costs.find_min_by(cost => cost)
+    else return Choice { selected: none, runners_up: [], is_close: false }
+
+  likelihoods = likelihoods_of(costs)
+  var selected: Candidate? = none, runners_up = List<Candidate>()
+  for at, place in nearby {
+    if not place.target.is_enabled { continue }
+    candidate = Candidate { id: place.target.id, likelihood: likelihoods[at] }
+    if at == winner { selected = candidate } else { runners_up.push(candidate) }
+  }
+
+  runners_up.sort_by(candidate => -candidate.likelihood)
+  is_close = protected is none
+    and runners_up.any(rival => rival.likelihood >= close_ratio * likelihoods[winner])
+
+  Choice { selected, runners_up, is_close }
+}
+
+fn likelihoods_of(costs: [F64]) -> List<F64> {
+  // Measuring from the lowest cost makes one weight 1, so they can't all round to 0.
+  lowest = costs.min() else return []
+  weights = costs.map(cost => (lowest - cost).exp())
+  total = weights.sum()
+  weights.map(weight => weight / total)
+}
