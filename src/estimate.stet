@@ -2,7 +2,7 @@
 // that target's width or height, measured from its middle.
 
 import ./geometry { Point }
-import ./layout { Target }
+import ./layout { Layout, Target }
 import ./moments { Moments }
 import ./profile { Hand, Key, Profile }
 
@@ -13,6 +13,17 @@ const assumed = Moments { weight: 4.0, mean: 0.0, variance: 0.25 * 0.25 }
 // Without a floor, a run of very precise taps would give most of a target away to its neighbors.
 const min_spread = 0.125
 
+// Aim varies across a screen, so a target only consults others that are less than this many of its
+// shorter sides away.
+const neighborhood = 3.0
+
+// What a tap on a touching neighbor counts for, where one on the target itself counts for 1.
+const touching_share = 0.5
+
+// All the neighbors together count for no more than this many taps, so that a target's own taps
+// outweigh them in the end.
+const max_borrowed = 16.0
+
 pub data Estimate {
   offset: Point,
   spread: Point,
@@ -20,13 +31,46 @@ pub data Estimate {
   trust: F64,
 }
 
-pub fn estimate(profile: Profile, target: Target, hand: Hand) -> Estimate {
+pub fn estimate(profile: Profile, layout: Layout, target: Target, hand: Hand) -> Estimate {
   own = profile.evidence_for(Key { target: target.id, hand })
-  x = assumed.merged(own.x)
-  y = assumed.merged(own.y)
+  (borrowed_x, borrowed_y) = borrow(profile, layout, target, hand)
+  x = assumed.merged(borrowed_x).merged(own.x)
+  y = assumed.merged(borrowed_y).merged(own.y)
   Estimate {
     offset: Point { x: x.mean, y: y.mean },
     spread: Point { x: max(x.variance.sqrt(), min_spread), y: max(y.variance.sqrt(), min_spread) },
     trust: 1.0 - assumed.weight / min(x.weight, y.weight),
+  }
+}
+
+// Pools the evidence of a target's neighbors, for each axis. Nothing that's borrowed is stored, so
+// evidence can't be counted twice by being passed around.
+fn borrow(profile: Profile, layout: Layout, target: Target, hand: Hand) -> (Moments, Moments) {
+  area = target.bounds.area()
+  radius = neighborhood * target.bounds.shorter_side()
+  var x = Moments {}, y = Moments {}
+  for place in layout.places {
+    other = place.target
+    gap = area.gap(other.bounds.area())
+    if gap >= radius or other.id == target.id { continue }
+
+    share = touching_share * (1.0 - gap / radius).powi(2)
+    evidence = profile.evidence_for(Key { target: other.id, hand })
+    x = x.merged(lent(evidence.x, share, other.bounds.width / target.bounds.width))
+    y = y.merged(lent(evidence.y, share, other.bounds.height / target.bounds.height))
+  }
+
+  (x.capped(max_borrowed), y.capped(max_borrowed))
+}
+
+// A neighbor's evidence on one axis, as it applies to the borrower. `size_ratio` is the neighbor's
+// size over the borrower's.
+fn lent(moments: Moments, share: F64, size_ratio: F64) -> Moments {
+  if size_ratio > 1.0 {
+    // Where someone likes to press a space bar says little about how they miss a letter.
+    Moments { ..moments, weight: moments.weight * share / (size_ratio * size_ratio) }
+  } else {
+    // The same miss is a smaller fraction of a larger target.
+    Moments { ..moments, weight: moments.weight * share, mean: moments.mean * size_ratio }
   }
 }
