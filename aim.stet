@@ -3,8 +3,11 @@
 pub module
 
 import ./src/choice
+import ./src/estimate { estimate }
 import ./src/geometry
+import ./src/history { History, Touch }
 import ./src/layout { Layout }
+import ./src/profile { Key, Profile }
 import ./src/scoring
 
 pub type Point = geometry.Point
@@ -14,6 +17,10 @@ pub type LayoutError = layout.LayoutError
 pub type UnknownTarget = layout.UnknownTarget
 pub type Choice = choice.Choice
 pub type Candidate = choice.Candidate
+pub type Hand = profile.Hand
+pub type Memory = profile.Memory
+pub type TapId = history.TapId
+pub type Window = history.Window
 
 pub type Fraction = F64 where 0.0 < it < 1.0
 pub type Reach = F64 where 0.0 <= it <= 4.0
@@ -25,15 +32,34 @@ pub data Settings {
   reach: Reach = 0.75,
   // A call is close if a runner-up is at least this fraction as likely as the winner.
   close_ratio: Fraction = 0.4,
+  // How long after a tap it can be undone. It teaches nothing until this has passed.
+  undo_window: Window = 3s,
+  // How many taps each target remembers at full strength, for each hand.
+  memory: Memory = 100,
 }
 
-// One person's aim at one layout.
-pub type Learner { layout: Layout, settings: Settings }
+// Keep the id for as long as the tap may be undone.
+pub data Tap { id: TapId, choice: Choice }
+
+// What's known of one hand's aim at one target, in the layout's units.
+pub data Habit {
+  // Where taps land on average, from the target's middle.
+  offset: Point,
+  // Their standard deviation on each axis.
+  spread: Point,
+  // How many taps have taught this target itself.
+  taps: Int,
+}
+
+// One person's aim at one layout. Each `now` that it's given is the time since any fixed moment,
+// such as an input event's timestamp.
+pub type Learner { layout: Layout, settings: Settings, history: History, profile: Profile }
 
 // Where targets overlap or tie, the earlier one wins, so list the topmost first.
 pub fn Learner.new(targets: [Target], settings: Settings = Settings {}) -> Learner
     fails LayoutError {
-  Learner { layout: Layout(targets, settings.protected_fraction, settings.reach), settings }
+  layout = Layout(targets, settings.protected_fraction, settings.reach)
+  Learner { layout, settings, history: History(settings.undo_window), profile: Profile() }
 }
 
 pub fn Learner.set_enabled(edit self, id: Str, is_enabled: Bool) fails UnknownTarget {
@@ -44,4 +70,42 @@ pub fn Learner.set_enabled(edit self, id: Str, is_enabled: Bool) fails UnknownTa
 pub fn Learner.choose(self, point: Point) -> Choice {
   nearby = @layout.near(point)
   choice.decide(nearby, scoring.costs(nearby, point), point, @settings.close_ratio)
+}
+
+// Reports a tap, and says what it selects.
+pub fn Learner.tap(edit self, point: Point, now: Duration, hand: Hand = :unknown) -> Tap {
+  @settle(now)
+  choice = @choose(point)
+  id = @history.new_id()
+  if choice.selected is some(selected) {
+    place = @layout.place(selected.id) else panic("a selected target is in the layout")
+    @history.record(Touch { id, point, hand, at: now, place })
+  }
+
+  Tap { id, choice }
+}
+
+// Reports that a tap was undone. Returns false if that's too late to affect what's learned, or if
+// the tap selected nothing or was already undone.
+pub fn Learner.undo(edit self, id: TapId, now: Duration) -> Bool {
+  @settle(now)
+  @history.undo(id)
+}
+
+// Learns from the taps that can no longer be undone. `tap` and `undo` do this by themselves, so
+// it's only needed to catch up after a pause.
+pub fn Learner.settle(edit self, now: Duration) {
+  for lesson in @history.settle(now) { @profile.learn(lesson, @settings.memory) }
+}
+
+pub fn Learner.habit(self, id: Str, hand: Hand = :unknown) -> Habit fails UnknownTarget {
+  target = @layout.place(id)?.target else fail UnknownTarget { id }
+  Rect { width, height, .. } = target.bounds
+  learned = estimate(@profile, @layout, target, hand)
+  evidence = @profile.evidence_for(Key { target: id, hand })
+  Habit {
+    offset: Point { x: learned.offset.x * width, y: learned.offset.y * height },
+    spread: Point { x: learned.spread.x * width, y: learned.spread.y * height },
+    taps: evidence.taps,
+  }
 }

@@ -19,6 +19,11 @@ internal fn Rect.is_in_range(self) -> Bool {
 
 internal fn Rect.shorter_side(self) -> F64 { min(@width, @height) }
 
+// Where a point is, from the rectangle's middle, in fractions of its width and height.
+internal fn Rect.relative(self, point: Point) -> Point {
+  Point { x: (point.x - @x) / @width - 0.5, y: (point.y - @y) / @height - 0.5 }
+}
+
 internal fn Rect.area(self) -> Area { @grown(0.0, 0.0) }
 
 // The middle part, which has this fraction of the width and of the height.

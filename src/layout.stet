@@ -44,7 +44,9 @@ pub fn Layout.new(targets: [Target], protected_fraction: F64, reach: F64) -> Lay
   Layout { places }
 }
 
-pub fn Layout.find(self, id: Str) -> Size? { @places.find_where(place => place.target.id == id) }
+pub fn Layout.place(self, id: Str) -> read Place? {
+  @places.first_where(place => place.target.id == id)
+}
 
 pub fn Layout.near(self, point: Point) -> List<Place> {
   @places.filter(place => place.reach.contains(point))
@@ -57,6 +59,6 @@ UnknownTarget is Shown {
 }
 
 pub fn Layout.set_enabled(edit self, id: Str, is_enabled: Bool) {
-  at = @find(id) else fail UnknownTarget { id }
+  at = @places.find_where(place => place.target.id == id) else fail UnknownTarget { id }
   @places[at].target.is_enabled = is_enabled
 }

@@ -25,3 +25,8 @@ pub fn keyboard() -> List<Target> {
 }
 
 pub fn selected_at(learner: Learner, point: Point) -> Text? { learner.choose(point).selected?.id }
+
+// How many taps have taught each target in a row.
+pub fn taught(learner: Learner, letters: Str) -> List<Int> {
+  row(letters).map(target => learner.habit(target.id).taps)
+}
