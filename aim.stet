@@ -67,15 +67,16 @@ pub fn Learner.set_enabled(edit self, id: Str, is_enabled: Bool) fails UnknownTa
 }
 
 // Says what a tap here would select, without learning from it.
-pub fn Learner.choose(self, point: Point) -> Choice {
+pub fn Learner.choose(self, point: Point, hand: Hand = :unknown) -> Choice {
   nearby = @layout.near(point)
-  choice.decide(nearby, scoring.costs(nearby, point), point, @settings.close_ratio)
+  costs = scoring.costs(@profile, @layout, nearby, point, hand)
+  choice.decide(nearby, costs, point, @settings.close_ratio)
 }
 
 // Reports a tap, and says what it selects.
 pub fn Learner.tap(edit self, point: Point, now: Duration, hand: Hand = :unknown) -> Tap {
   @settle(now)
-  choice = @choose(point)
+  choice = @choose(point, hand)
   id = @history.new_id()
   if choice.selected is some(selected) {
     place = @layout.place(selected.id) else panic("a selected target is in the layout")

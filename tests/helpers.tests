@@ -1,4 +1,4 @@
-import aim { Learner, Point, Rect, Target }
+import aim { Hand, Learner, Point, Rect, Target }
 
 pub fn key(id: Str, x: F64, y: F64 = 0.0, width: F64 = 40.0) -> Target {
   Target { id, bounds: Rect { x, y, width, height: 40.0 } }
@@ -24,9 +24,24 @@ pub fn keyboard() -> List<Target> {
   keys + [key("space", 100.0, 120.0, 200.0)]
 }
 
-pub fn selected_at(learner: Learner, point: Point) -> Text? { learner.choose(point).selected?.id }
+pub fn selected_at(learner: Learner, point: Point, hand: Hand = :unknown) -> Text? {
+  learner.choose(point, hand).selected?.id
+}
 
 // How many taps have taught each target in a row.
 pub fn taught(learner: Learner, letters: Str) -> List<Int> {
   row(letters).map(target => learner.habit(target.id).taps)
+}
+
+// Taps each of these places on the row in turn, and lets all the taps be accepted.
+pub fn practice(edit learner: Learner, xs: [F64], rounds: Int, hand: Hand = :unknown) {
+  var now = 0s
+  for _ in 0..rounds {
+    for x in xs {
+      _ = learner.tap(on_row(x), now, hand)
+      now += 10s
+    }
+  }
+
+  learner.settle(now)
 }
