@@ -5,7 +5,7 @@ pub module
 import ./src/choice
 import ./src/estimate { estimate }
 import ./src/geometry
-import ./src/history { History, Touch }
+import ./src/history { History, Touch, Windows }
 import ./src/layout { Layout }
 import ./src/profile { Key, Profile }
 import ./src/scoring
@@ -34,6 +34,8 @@ pub data Settings {
   close_ratio: Fraction = 0.4,
   // How long after a tap it can be undone. It teaches nothing until this has passed.
   undo_window: Window = 3s,
+  // How long after an undo the next tap can count as its correction.
+  redo_window: Window = 3s,
   // How many taps each target remembers at full strength, for each hand.
   memory: Memory = 100,
 }
@@ -49,6 +51,8 @@ pub data Habit {
   spread: Point,
   // How many taps have taught this target itself.
   taps: Int,
+  // How many of those had selected another target, and were corrected.
+  corrections: Int,
 }
 
 // One person's aim at one layout. Each `now` that it's given is the time since any fixed moment,
@@ -59,7 +63,8 @@ pub type Learner { layout: Layout, settings: Settings, history: History, profile
 pub fn Learner.new(targets: [Target], settings: Settings = Settings {}) -> Learner
     fails LayoutError {
   layout = Layout(targets, settings.protected_fraction, settings.reach)
-  Learner { layout, settings, history: History(settings.undo_window), profile: Profile() }
+  history = History(Windows { undo: settings.undo_window, redo: settings.redo_window })
+  Learner { layout, settings, history, profile: Profile() }
 }
 
 pub fn Learner.set_enabled(edit self, id: Str, is_enabled: Bool) fails UnknownTarget {
@@ -90,7 +95,7 @@ pub fn Learner.tap(edit self, point: Point, now: Duration, hand: Hand = :unknown
 // the tap selected nothing or was already undone.
 pub fn Learner.undo(edit self, id: TapId, now: Duration) -> Bool {
   @settle(now)
-  @history.undo(id)
+  @history.undo(id, now)
 }
 
 // Learns from the taps that can no longer be undone. `tap` and `undo` do this by themselves, so
@@ -108,5 +113,6 @@ pub fn Learner.habit(self, id: Str, hand: Hand = :unknown) -> Habit fails Unknow
     offset: Point { x: learned.offset.x * width, y: learned.offset.y * height },
     spread: Point { x: learned.spread.x * width, y: learned.spread.y * height },
     taps: evidence.taps,
+    corrections: evidence.corrections,
   }
 }

@@ -1,4 +1,5 @@
-// Holds each tap back until it's known what it should teach.
+// Holds each tap back until it's known what it should teach, and works out which undone taps were
+// misses that the person then corrected.
 
 import ./geometry { Point }
 import ./layout { Place, Target }
@@ -20,28 +21,106 @@ fn Touch.lesson_for(self, target: Target) -> Lesson {
   }
 }
 
-pub type History { undo_window: Window, next_id: Int = 0, pending: List<Touch> = [] }
+// Whether this tap, which was undone, was a miss at the target that the redo selected. Otherwise
+// the person changed their mind, as they did if this one was squarely on its own target or nowhere
+// near the other.
+fn Touch.is_corrected_by(self, redo: Touch) -> Bool {
+  redo.place.target.id != @place.target.id
+    and redo.place.reach.contains(@point)
+    and not @place.center.contains(@point)
+}
 
-pub fn History.new(undo_window: Window) -> History { History { undo_window } }
+type Fate = standing | undone(at: Duration) | corrected(redo: Touch)
+
+data Pending { touch: Touch, fate: Fate }
+
+// Whether nothing more can happen to a tap. A correction waits for its redo, which may turn out to
+// be a miss too.
+fn Pending.is_final(self, windows: Windows, now: Duration) -> Bool {
+  match @fate {
+    :standing => now > @touch.at + windows.undo
+    :undone(at) => now > at + windows.redo
+    :corrected(redo) => now > max(@touch.at, redo.at) + windows.undo
+  }
+}
+
+fn Pending.lesson(self) -> Lesson? {
+  match @fate {
+    :standing => @touch.lesson_for(@touch.place.target)
+    :undone(_) => none
+    :corrected(redo) => @touch.lesson_for(redo.place.target)
+  }
+}
+
+pub data Windows { undo: Window, redo: Window }
+
+// `pending` is in the order that the taps were reported. Callers settle it before each event, so
+// that whatever is left in it is still inside its window.
+pub type History { windows: Windows, next_id: Int = 0, pending: List<Pending> = [] }
+
+pub fn History.new(windows: Windows) -> History { History { windows } }
 
 pub fn History.new_id(edit self) -> TapId {
   @next_id += 1
   TapId(@next_id - 1)
 }
 
-pub fn History.record(edit self, take touch: Touch) { @pending.push(touch) }
+pub fn History.record(edit self, take touch: Touch) {
+  if not touch.place.target.is_undo_key { @redo(touch) }
+  @pending.push(Pending { touch, fate: :standing })
+}
 
-// Returns false if the tap isn't pending.
-pub fn History.undo(edit self, id: TapId) -> Bool {
-  at = @pending.find_where(touch => touch.id == id) else return false
-  _ = @pending.remove(at)
+// Pairs a new tap with the one that was undone last. So if someone deletes back to a mistake and
+// types on from there, each new letter meets the one that it replaces.
+fn History.redo(edit self, redo: Touch) {
+  at = last_undone(@pending) else return
+  undone = @pending[at].touch
+  if undone.is_corrected_by(redo) {
+    @pending[at].fate = :corrected(redo)
+  } else if undone.place.target.id == redo.place.target.id {
+    // It was only in the way. The redo will teach its target, and once is enough.
+    _ = @pending.remove(at)
+  } else {
+    // They're doing something else now, so the other undone taps won't line up with what follows.
+    @forget_undone()
+  }
+}
+
+// Of taps that were undone at one time, as by deleting a word, the earliest is redone first.
+fn last_undone(pending: [Pending]) -> Size? {
+  var found: Size? = none, latest = 0s
+  for index, each in pending {
+    if each.fate is :undone(at) and (found is none or at > latest) {
+      found = index
+      latest = at
+    }
+  }
+
+  found
+}
+
+fn History.forget_undone(edit self) { @pending.retain(each => each.fate is not :undone(_)) }
+
+// Returns false unless the tap was standing.
+pub fn History.undo(edit self, id: TapId, now: Duration) -> Bool {
+  at = @pending.find_where(each => each.touch.id == id) else {
+    // The next tap will replace one that's no longer held, and mustn't be paired with another.
+    @forget_undone()
+    return false
+  }
+
+  if @pending[at].fate is not :standing { return false }
+  @pending[at].fate = :undone(now)
+
+  // If this tap was a redo, it no longer shows what the one before it was meant for.
+  @pending.retain(each => not (each.fate is :corrected(redo) and redo.id == id))
   true
 }
 
-// Removes the taps that can no longer be undone, and returns what they teach.
+// Removes the taps that nothing more can happen to, and returns what they teach.
 pub fn History.settle(edit self, now: Duration) -> List<Lesson> {
-  window = @undo_window
-  due = @pending.filter(touch => now > touch.at + window)
-  @pending.retain(touch => now <= touch.at + window)
-  due.map(touch => touch.lesson_for(touch.place.target))
+  windows = @windows
+  final = @pending.filter(each => each.is_final(windows, now))
+  @pending.retain(each => not each.is_final(windows, now))
+  final.filter_map(each => each.lesson())
 }

@@ -2,7 +2,13 @@
 
 import ./geometry { Area, Point, Rect }
 
-pub data Target { id: Text, bounds: Rect, is_enabled: Bool = true }
+pub data Target {
+  id: Text,
+  bounds: Rect,
+  is_enabled: Bool = true,
+  // Set this on a backspace key or an Undo button, so that a tap on it isn't taken for a redo.
+  is_undo_key: Bool = false,
+}
 
 pub type LayoutError =
   | bad_bounds(id: Text)
