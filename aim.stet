@@ -19,6 +19,7 @@ pub type Choice = choice.Choice
 pub type Candidate = choice.Candidate
 pub type Hand = profile.Hand
 pub type Memory = profile.Memory
+pub type BadProfile = profile.BadProfile
 pub type TapId = history.TapId
 pub type Window = history.Window
 
@@ -116,3 +117,10 @@ pub fn Learner.habit(self, id: Str, hand: Hand = :unknown) -> Habit fails Unknow
     corrections: evidence.corrections,
   }
 }
+
+// Returns what has been learned, as JSON. Taps that haven't been settled yet aren't in it.
+pub fn Learner.save(self) -> Text { @profile.to_json() }
+
+// Replaces what has been learned with what `save` returned. That may come from another layout:
+// targets are matched by id, and those that this one lacks are kept for the next save.
+pub fn Learner.load(edit self, saved: Str) fails BadProfile { @profile = Profile.from_json(saved) }

@@ -1,6 +1,7 @@
 // What has been learned about one person. It's kept by target id and in fractions of a target's
 // size, so it still applies after a layout is moved or scaled.
 
+import json { Json }
 import ./geometry { Point }
 import ./moments { Moments }
 
@@ -26,6 +27,8 @@ pub data Evidence {
 
 pub type Profile { evidence: Map<Key, Evidence> }
 
+Profile is Json { is_saved = true }
+
 pub fn Profile.new() -> Profile { Profile { evidence: Map() } }
 
 pub fn Profile.evidence_for(self, key: Key) -> Evidence { @evidence.get(key) else Evidence {} }
@@ -39,4 +42,38 @@ pub fn Profile.learn(edit self, lesson: Lesson, memory: Memory) {
     x: before.x.capped(kept).merged(Moments.of_one(lesson.miss.x)),
     y: before.y.capped(kept).merged(Moments.of_one(lesson.miss.y)),
   }
+}
+
+pub data BadProfile { reason: Text }
+
+BadProfile is Shown {
+  fn text(self) -> Text { "the saved profile can't be used: {@reason}" }
+}
+
+pub fn Profile.to_json(self) -> Text { json.encode(self) }
+
+pub fn Profile.from_json(text: Str) -> Profile {
+  profile = json.decode_strict<Profile>(text) catch e { fail BadProfile { reason: "{e}" } }
+  for key, evidence in profile.evidence {
+    if not evidence.is_possible() {
+      fail BadProfile { reason: "no taps could have given the numbers for {key.target}" }
+    }
+  }
+
+  profile
+}
+
+// A larger count wouldn't survive other programs' JSON, and would leave no room to add to it.
+const max_saved_taps = 1 << 53
+
+// The largest reach allows a miss of 4.5 targets, and this leaves room for rounding.
+const max_saved_miss = 10.0
+
+// Impossible numbers could overflow, and then spoil every choice near their target.
+fn Evidence.is_possible(self) -> Bool {
+  0 <= @corrections <= @taps <= max_saved_taps and [@x, @y].all(axis => {
+    0.0 <= axis.weight <= F64(@taps)
+      and axis.variance >= 0.0
+      and (axis.mean * axis.mean + axis.variance).sqrt() <= max_saved_miss
+  })
 }
