@@ -2,7 +2,7 @@
 
 pub module
 
-import ./src/choice
+import ./src/choice { decide, is_safe }
 import ./src/estimate { estimate }
 import ./src/geometry
 import ./src/history { History, Touch, Windows }
@@ -13,6 +13,8 @@ import ./src/scoring
 pub type Point = geometry.Point
 pub type Rect = geometry.Rect
 pub type Target = layout.Target
+pub type Fraction = layout.Fraction
+pub type Reach = layout.Reach
 pub type LayoutError = layout.LayoutError
 pub type UnknownTarget = layout.UnknownTarget
 pub type Choice = choice.Choice
@@ -22,9 +24,6 @@ pub type Memory = profile.Memory
 pub type BadProfile = profile.BadProfile
 pub type TapId = history.TapId
 pub type Window = history.Window
-
-pub type Fraction = F64 where 0.0 < it < 1.0
-pub type Reach = F64 where 0.0 <= it <= 4.0
 
 pub data Settings {
   // How much of a target's width and height its protected center covers.
@@ -59,28 +58,40 @@ pub data Habit {
 // One person's aim at one layout. Each `now` that it's given is the time since any fixed moment,
 // such as an input event's timestamp.
 pub type Learner { layout: Layout, settings: Settings, history: History, profile: Profile }
+  // Nothing that's learned or loaded can move a protected center, or enable a target.
+  claim every pub method except [set_enabled] { identical(@layout, old @layout) }
 
 // Where targets overlap or tie, the earlier one wins, so list the topmost first.
 pub fn Learner.new(targets: [Target], settings: Settings = Settings {}) -> Learner
     fails LayoutError {
+  claim if succeeds {
+    result.layout.is_made_of(targets, settings.protected_fraction, settings.reach)
+  }
+
   layout = Layout(targets, settings.protected_fraction, settings.reach)
   history = History(Windows { undo: settings.undo_window, redo: settings.redo_window })
   Learner { layout, settings, history, profile: Profile() }
 }
 
 pub fn Learner.set_enabled(edit self, id: Str, is_enabled: Bool) fails UnknownTarget {
+  claim @layout.differs_only_in_enabling(old @layout, id, is_enabled)
+
   @layout.set_enabled(id, is_enabled)
 }
 
 // Says what a tap here would select, without learning from it.
 pub fn Learner.choose(self, point: Point, hand: Hand = :unknown) -> Choice {
+  claim is_safe(result, @layout, point)
+
   nearby = @layout.near(point)
   costs = scoring.costs(@profile, @layout, nearby, point, hand)
-  choice.decide(nearby, costs, point, @settings.close_ratio)
+  decide(nearby, costs, point, @settings.close_ratio)
 }
 
 // Reports a tap, and says what it selects.
 pub fn Learner.tap(edit self, point: Point, now: Duration, hand: Hand = :unknown) -> Tap {
+  claim is_safe(result.choice, @layout, point)
+
   @settle(now)
   choice = @choose(point, hand)
   id = @history.new_id()

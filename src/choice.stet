@@ -1,7 +1,7 @@
 // Decides what a tap selects, given the targets near it and what each of them costs.
 
 import ./geometry { Point }
-import ./layout { Place }
+import ./layout { Layout, Place, are_distinct }
 
 // The likelihoods of all the targets within reach of a tap, enabled or not, add up to 1.
 pub data Candidate { id: Text, likelihood: F64 }
@@ -17,6 +17,13 @@ pub data Choice {
 
 pub fn decide(nearby: [Place], costs: [F64], point: Point, close_ratio: F64) -> Choice {
   require costs.size == nearby.size
+  proved require are_distinct(nearby)
+
+  claim result.honors_centers(nearby, point)
+  claim result.names_only_enabled(nearby)
+  claim if not nearby.is_empty() and nearby.all(place => place.target.is_enabled) {
+    result.selected is not none
+  }
 
   protected = nearby.find_where(place => place.center.contains(point))
   winner = protected
@@ -26,6 +33,9 @@ pub fn decide(nearby: [Place], costs: [F64], point: Point, close_ratio: F64) -> 
   likelihoods = likelihoods_of(costs)
   var selected: Candidate? = none, runners_up = List<Candidate>()
   for at, place in nearby {
+    invariant (selected is not none) == (winner < at and nearby[winner].target.is_enabled)
+    invariant if selected is some(found) { found.id == nearby[winner].target.id }
+
     if not place.target.is_enabled { continue }
     candidate = Candidate { id: place.target.id, likelihood: likelihoods[at] }
     if at == winner { selected = candidate } else { runners_up.push(candidate) }
@@ -44,4 +54,38 @@ fn likelihoods_of(costs: [F64]) -> List<F64> {
   weights = costs.map(cost => (lowest - cost).exp())
   total = weights.sum()
   weights.map(weight => weight / total)
+}
+
+// The claims are written in terms of these definitions, which are never compiled.
+
+// What a choice guarantees, whatever has been learned.
+pub spec fn is_safe(choice: Choice, layout: Layout, point: Point) -> Bool {
+  choice.honors_centers(layout.places, point)
+    and choice.names_only_enabled(layout.places)
+    and every place in layout.places {
+      if choice.names(place.target.id) { place.target.is_enabled and place.reach.contains(point) }
+    }
+}
+
+spec fn Choice.selects(self, id: Str) -> Bool { @selected is some(winner) and winner.id == id }
+
+spec fn Choice.names(self, id: Str) -> Bool {
+  @selects(id) or any rival in @runners_up { rival.id == id }
+}
+
+spec fn Choice.honors_centers(self, places: [Place], point: Point) -> Bool {
+  every place in places {
+    if place.center.contains(point) {
+      if place.target.is_enabled { @selects(place.target.id) } else { @selected is none }
+    }
+  }
+}
+
+spec fn Choice.names_only_enabled(self, places: [Place]) -> Bool {
+  (if @selected is some(winner) { is_enabled_in(places, winner.id) })
+    and every rival in @runners_up { is_enabled_in(places, rival.id) }
+}
+
+spec fn is_enabled_in(places: [Place], id: Str) -> Bool {
+  any place in places { place.target.id == id and place.target.is_enabled }
 }

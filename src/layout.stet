@@ -28,9 +28,26 @@ LayoutError is Shown {
 // A tap in `center` always goes to this target, and one outside `reach` never does.
 pub data Place { target: Target, center: Area, reach: Area }
 
-pub type Layout { pub readonly places: List<Place> }
+pub type Fraction = F64 where 0.0 < it < 1.0
+pub type Reach = F64 where 0.0 <= it <= 4.0
 
-pub fn Layout.new(targets: [Target], protected_fraction: F64, reach: F64) -> Layout {
+pub type Layout { pub readonly places: List<Place> }
+  claim are_distinct(@places)
+  claim every place in @places { place.reach.covers(place.center) }
+
+// No two places share an id, or any point of their centers.
+pub spec fn are_distinct(places: [Place]) -> Bool {
+  every i, a in places {
+    every j, b in places {
+      i == j or (a.target.id != b.target.id and not a.center.overlaps(b.center))
+    }
+  }
+}
+
+pub fn Layout.new(targets: [Target], protected_fraction: Fraction, reach: Reach) -> Layout {
+  claim succeeds == is_usable(targets, protected_fraction)
+  claim if succeeds { result.is_made_of(targets, protected_fraction, reach) }
+
   var places = List<Place>()
   for target in targets {
     if not target.bounds.is_in_range() { fail LayoutError.bad_bounds(target.id) }
@@ -50,11 +67,30 @@ pub fn Layout.new(targets: [Target], protected_fraction: F64, reach: F64) -> Lay
   Layout { places }
 }
 
+spec fn is_usable(targets: [Target], fraction: F64) -> Bool {
+  every i, later in targets {
+    later.bounds.is_in_range() and every j in 0..i {
+      targets[j].id != later.id
+        and not targets[j].bounds.middle(fraction).overlaps(later.bounds.middle(fraction))
+    }
+  }
+}
+
+pub spec fn Layout.is_made_of(self, targets: [Target], fraction: F64, reach: F64) -> Bool {
+  @places.size == targets.size and every at, place in @places {
+    identical(place.target, targets[at])
+      and identical(place.center, targets[at].bounds.middle(fraction))
+      and identical(place.reach, targets[at].bounds.with_margin(reach))
+  }
+}
+
 pub fn Layout.place(self, id: Str) -> read Place? {
   @places.first_where(place => place.target.id == id)
 }
 
 pub fn Layout.near(self, point: Point) -> List<Place> {
+  claim are_distinct(result)
+
   @places.filter(place => place.reach.contains(point))
 }
 
@@ -65,6 +101,27 @@ UnknownTarget is Shown {
 }
 
 pub fn Layout.set_enabled(edit self, id: Str, is_enabled: Bool) {
+  claim fails == (old @places).all(place => place.target.id != id)
+  claim @differs_only_in_enabling(old self, id, is_enabled)
+
   at = @places.find_where(place => place.target.id == id) else fail UnknownTarget { id }
   @places[at].target.is_enabled = is_enabled
+}
+
+pub spec fn Layout.differs_only_in_enabling(
+  self,
+  before: Layout,
+  id: Str,
+  is_enabled: Bool,
+) -> Bool {
+  @places.size == before.places.size and every at, was in before.places {
+    identical(
+      @places[at],
+      if was.target.id == id {
+        Place { ..was, target: Target { ..was.target, is_enabled } }
+      } else {
+        was
+      },
+    )
+  }
 }
