@@ -5,7 +5,7 @@ pub module
 import ./src/choice { decide, is_safe }
 import ./src/estimate { estimate }
 import ./src/geometry
-import ./src/history { History, Touch, Windows }
+import ./src/history { History, Windows }
 import ./src/layout { Layout }
 import ./src/profile { Key, Profile }
 import ./src/scoring
@@ -60,6 +60,9 @@ pub data Habit {
 pub type Learner { layout: Layout, settings: Settings, history: History, profile: Profile }
   // Nothing that's learned or loaded can move a protected center, or enable a target.
   claim every pub method except [set_enabled] { identical(@layout, old @layout) }
+  claim every pub method except [tap, undo, settle, load] { identical(@profile, old @profile) }
+  claim every pub method { @history.follows(old @history) }
+  claim @history.windows.undo == @settings.undo_window
 
 // Where targets overlap or tie, the earlier one wins, so list the topmost first.
 pub fn Learner.new(targets: [Target], settings: Settings = Settings {}) -> Learner
@@ -91,21 +94,26 @@ pub fn Learner.choose(self, point: Point, hand: Hand = :unknown) -> Choice {
 // Reports a tap, and says what it selects.
 pub fn Learner.tap(edit self, point: Point, now: Duration, hand: Hand = :unknown) -> Tap {
   claim is_safe(result.choice, @layout, point)
+  claim if result.choice.selected is some(selected) { @history.holds(result.id, selected.id, now) }
+  claim @history.has_issued_just(result.id, old @history)
+  claim @learned_just_what_was_due(old self, now)
 
   @settle(now)
   choice = @choose(point, hand)
-  id = @history.new_id()
-  if choice.selected is some(selected) {
-    place = @layout.place(selected.id) else panic("a selected target is in the layout")
-    @history.record(Touch { id, point, hand, at: now, place })
-  }
+  place = choice.selected.map(selected => {
+    @layout.place(selected.id) else panic("a selected target is in the layout")
+  })
 
-  Tap { id, choice }
+  Tap { id: @history.record(point, hand, now, place), choice }
 }
 
 // Reports that a tap was undone. Returns false if that's too late to affect what's learned, or if
 // the tap selected nothing or was already undone.
 pub fn Learner.undo(edit self, id: TapId, now: Duration) -> Bool {
+  claim result == (old @history).can_undo(id, now)
+  claim not @history.is_standing(id)
+  claim @learned_just_what_was_due(old self, now)
+
   @settle(now)
   @history.undo(id, now)
 }
@@ -113,7 +121,9 @@ pub fn Learner.undo(edit self, id: TapId, now: Duration) -> Bool {
 // Learns from the taps that can no longer be undone. `tap` and `undo` do this by themselves, so
 // it's only needed to catch up after a pause.
 pub fn Learner.settle(edit self, now: Duration) {
-  for lesson in @history.settle(now) { @profile.learn(lesson, @settings.memory) }
+  claim @learned_just_what_was_due(old self, now)
+
+  @profile.learn(@history.settle(now), @settings.memory)
 }
 
 pub fn Learner.habit(self, id: Str, hand: Hand = :unknown) -> Habit fails UnknownTarget {
@@ -135,3 +145,11 @@ pub fn Learner.save(self) -> Text { @profile.to_json() }
 // Replaces what has been learned with what `save` returned. That may come from another layout:
 // targets are matched by id, and those that this one lacks are kept for the next save.
 pub fn Learner.load(edit self, saved: Str) fails BadProfile { @profile = Profile.from_json(saved) }
+
+// Each target has gained one tap for each held tap that was due to teach it, and those are no
+// longer held. A target with none due is exactly as it was.
+spec fn Learner.learned_just_what_was_due(self, before: Learner, now: Duration) -> Bool {
+  @history.has_dropped_what_was_due(before.history, now) and every key: Key {
+    @profile.has_gained(before.profile, key, before.history.due_for(key, now))
+  }
+}

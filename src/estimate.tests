@@ -5,9 +5,9 @@ fn button(id: Str, x: F64, width: F64 = 40.0) -> Target {
   Target { id, bounds: Rect { x, y: 0.0, width, height: 40.0 } }
 }
 
-fn Profile.teach(edit self, target: Str, times: Int, x: F64, y: F64 = 0.0) {
+fn Profile.teach(edit self, target: Str, times: Size, x: F64, y: F64 = 0.0) {
   lesson = Lesson { key: Key { target, hand: :right }, miss: Point { x, y }, is_correction: false }
-  for _ in 0..times { @learn(lesson, 100) }
+  @learn(List.filled(times, lesson), 100)
 }
 
 fn estimate_of(id: Str, profile: Profile, hand: Hand = :right) -> Estimate {

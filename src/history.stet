@@ -1,6 +1,8 @@
 // Holds each tap back until it's known what it should teach, and works out which undone taps were
 // misses that the person then corrected.
 
+part history_rules
+
 import ./geometry { Point }
 import ./layout { Place, Target }
 import ./profile { Hand, Key, Lesson }
@@ -56,18 +58,38 @@ pub data Windows { undo: Window, redo: Window }
 
 // `pending` is in the order that the taps were reported. Callers settle it before each event, so
 // that whatever is left in it is still inside its window.
-pub type History { windows: Windows, next_id: Int = 0, pending: List<Pending> = [] }
+pub type History { pub readonly windows: Windows, next_id: Int = 0, pending: List<Pending> = [] }
+  claim every each in @pending { Int(each.touch.id) < @next_id }
+  claim every i, a in @pending {
+    every j, b in @pending { i == j or a.touch.id != b.touch.id }
+  }
+
+  claim every each in @pending {
+    if each.fate is :corrected(redo) { redo.place.target.id != each.touch.place.target.id }
+  }
+
+  claim every pub method { @follows(old self) }
 
 pub fn History.new(windows: Windows) -> History { History { windows } }
 
-pub fn History.new_id(edit self) -> TapId {
-  @next_id += 1
-  TapId(@next_id - 1)
-}
+// Gives a tap its id, and holds it if it selected something.
+pub fn History.record(
+  edit self,
+  point: Point,
+  hand: Hand,
+  now: Duration,
+  selected: Place?,
+) -> TapId {
+  claim @has_issued_just(result, old self)
+  claim if selected is some(place) { @holds(result, place.target.id, now) }
 
-pub fn History.record(edit self, take touch: Touch) {
-  if not touch.place.target.is_undo_key { @redo(touch) }
+  id = TapId(@next_id)
+  @next_id += 1
+  place = selected else return id
+  touch = Touch { id, point, hand, at: now, place }
+  if not place.target.is_undo_key { @redo(touch) }
   @pending.push(Pending { touch, fate: :standing })
+  id
 }
 
 // Pairs a new tap with the one that was undone last. So if someone deletes back to a mistake and
@@ -103,6 +125,9 @@ fn History.forget_undone(edit self) { @pending.retain(each => each.fate is not :
 
 // Returns false unless the tap was standing.
 pub fn History.undo(edit self, id: TapId, now: Duration) -> Bool {
+  claim result == (old self).is_standing(id)
+  claim not @is_standing(id)
+
   at = @pending.find_where(each => each.touch.id == id) else {
     // The next tap will replace one that's no longer held, and mustn't be paired with another.
     @forget_undone()
@@ -119,8 +144,23 @@ pub fn History.undo(edit self, id: TapId, now: Duration) -> Bool {
 
 // Removes the taps that nothing more can happen to, and returns what they teach.
 pub fn History.settle(edit self, now: Duration) -> List<Lesson> {
+  claim every key: Key {
+    result.count(lesson => lesson.key == key) == (old self).due_for(key, now)
+  }
+
+  claim @has_dropped_what_was_due(old self, now)
+
   windows = @windows
-  final = @pending.filter(each => each.is_final(windows, now))
+  var lessons = List<Lesson>()
+  for at, each in @pending {
+    invariant every key: Key {
+      lessons.count(lesson => lesson.key == key)
+        == count_due(@pending[..at], key, windows.undo, now)
+    }
+
+    if each.is_final(windows, now) and each.lesson() is some(lesson) { lessons.push(lesson) }
+  }
+
   @pending.retain(each => not each.is_final(windows, now))
-  final.filter_map(each => each.lesson())
+  lessons
 }

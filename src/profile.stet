@@ -33,7 +33,21 @@ pub fn Profile.new() -> Profile { Profile { evidence: Map() } }
 
 pub fn Profile.evidence_for(self, key: Key) -> Evidence { @evidence.get(key) else Evidence {} }
 
-pub fn Profile.learn(edit self, lesson: Lesson, memory: Memory) {
+pub fn Profile.learn(edit self, lessons: [Lesson], memory: Memory) {
+  claim every key: Key {
+    @has_gained(old self, key, lessons.count(lesson => lesson.key == key))
+  }
+
+  for at, next in lessons {
+    invariant every key: Key {
+      @has_gained(old self, key, lessons[..at].count(lesson => lesson.key == key))
+    }
+
+    @learn_one(next, memory)
+  }
+}
+
+fn Profile.learn_one(edit self, lesson: Lesson, memory: Memory) {
   before = @evidence_for(lesson.key)
   kept = F64(memory - 1)
   @evidence[lesson.key] = Evidence {
@@ -42,6 +56,11 @@ pub fn Profile.learn(edit self, lesson: Lesson, memory: Memory) {
     x: before.x.capped(kept).merged(Moments.of_one(lesson.miss.x)),
     y: before.y.capped(kept).merged(Moments.of_one(lesson.miss.y)),
   }
+}
+
+pub spec fn Profile.has_gained(self, before: Profile, key: Key, taps: Int) -> Bool {
+  @evidence_for(key).taps == before.evidence_for(key).taps + taps
+    and (taps > 0 or identical(@evidence_for(key), before.evidence_for(key)))
 }
 
 pub data BadProfile { reason: Text }

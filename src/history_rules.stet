@@ -1,0 +1,70 @@
+// The terms that the claims about teaching are written in. None of this is compiled, and it repeats
+// the rules on purpose, so that a slip in history.stet can't change both.
+
+part of history
+
+spec fn History.has_issued(self, id: TapId) -> Bool { Int(id) < @next_id }
+
+pub spec fn History.has_issued_just(self, id: TapId, before: History) -> Bool {
+  Int(id) == before.next_id and @next_id == before.next_id + 1
+}
+
+// Whether this tap is held, as one that selected this target at this time.
+pub spec fn History.holds(self, id: TapId, target: Str, at: Duration) -> Bool {
+  any each in @pending {
+    each.touch.id == id
+      and each.touch.place.target.id == target
+      and each.touch.at == at
+      and each.fate is :standing
+  }
+}
+
+pub spec fn History.is_standing(self, id: TapId) -> Bool {
+  any each in @pending { each.touch.id == id and each.fate is :standing }
+}
+
+pub spec fn History.can_undo(self, id: TapId, now: Duration) -> Bool {
+  any each in @pending {
+    each.touch.id == id and each.fate is :standing and now <= each.touch.at + @windows.undo
+  }
+}
+
+// The one target that a held tap is due to teach, if any. Its own undo window has to have passed,
+// and so has that of the redo that corrected it.
+spec fn Pending.is_due_to_teach(self, target: Str, window: Duration, now: Duration) -> Bool {
+  now > @touch.at + window and match @fate {
+    :standing => target == @touch.place.target.id
+    :undone(_) => false
+    :corrected(redo) => target == redo.place.target.id and now > redo.at + window
+  }
+}
+
+pub spec fn History.due_for(self, key: Key, now: Duration) -> Int {
+  count_due(@pending, key, @windows.undo, now)
+}
+
+spec fn count_due(pending: [Pending], key: Key, window: Duration, now: Duration) -> Int {
+  pending.count(
+    each => each.touch.hand == key.hand and each.is_due_to_teach(key.target, window, now)
+  )
+}
+
+pub spec fn History.has_dropped_what_was_due(self, before: History, now: Duration) -> Bool {
+  every was in before.pending {
+    every target: Text {
+      if was.is_due_to_teach(target, before.windows.undo, now) {
+        every each in @pending { each.touch.id != was.touch.id }
+      }
+    }
+  }
+}
+
+// Time only goes one way for a tap. Once it's dropped it never comes back to teach again, and once
+// it's undone it never stands again. Nor do its place, time or window change.
+pub spec fn History.follows(self, before: History) -> Bool {
+  @windows == before.windows and @next_id >= before.next_id and every each in @pending {
+    not before.has_issued(each.touch.id) or any was in before.pending {
+      identical(was.touch, each.touch) and (was.fate is :standing or each.fate is not :standing)
+    }
+  }
+}
