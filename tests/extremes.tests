@@ -1,0 +1,22 @@
+import aim { Learner, Point, Rect, Settings, Target }
+import ./helpers { key }
+
+test "the smallest and largest targets give sound likelihoods, and a profile that loads" {
+  corner = each(0.0, 1e9, -1e9)
+  (width, height) = each((1e-6, 1e-6), (1e-6, 1e9), (1e9, 1e9))
+  odd = Target { id: "odd", bounds: Rect { x: corner, y: corner, width, height } }
+  settings = Settings { reach: 4.0, undo_window: 0s, memory: each(1, Int.max_value()) }
+  var learner = Learner([odd, key("plain", corner / 2.0 - 50.0)], settings)
+
+  margin = 4.0 * min(width, height)
+  for step in 0..50 {
+    x = if step % 2 == 0 { corner - margin } else { corner + width + margin }
+    choice = learner.tap(Point { x, y: corner - margin }, 1s * step).choice
+    selected = choice.selected else panic("the tap is within reach")
+    total = selected.likelihood + choice.runners_up.sum(rival => rival.likelihood)
+    expect total.is_near(1.0, 1e-12)
+  }
+
+  expect learner.habit("odd").taps == 49
+  expect learner.load(learner.save()) succeeds
+}
