@@ -18,3 +18,27 @@
 5. A tap that I undid in time never teaches the target that it wrongly selected.
 6. A tap never selects a target that it's far from.
 7. Until something has been learned, a tap selects the target that it's drawn on.
+
+## Other rules that a user would notice
+- A tap after an undo is paired with the tap that was undone last. Of several undone at the same
+  time, the earliest goes first. A tap on an undo key, or one that selects nothing, is never paired.
+- An undone tap is a correction if its redo selects another target, and it was within that target's
+  reach and outside its own target's protected center. Other undone taps teach nothing.
+- If the redo is undone too, the tap that it corrected teaches nothing.
+- A redo that's neither a correction nor on the same target ends the pairing for all the taps that
+  have been undone so far. So does an undo of a tap that's too old, or that selected nothing.
+- An undo after the undo window doesn't take back what the tap taught.
+- Both windows include their last instant. Timestamps are used as given, even out of order.
+- A correction teaches the hand that missed. Hands share nothing, and `:unknown` is a third hand.
+- A target consults neighbors within three of its shorter sides, and nearer ones count for more.
+  Together they count for at most 16 taps.
+- A spread is never less than an eighth of its target's size.
+- How often a target is tapped doesn't make it likelier.
+- A protected center includes its edges, and a tap there is never a close call. Its likelihoods are
+  still the learned ones, so a runner-up's may be the highest.
+- Targets may overlap, and a tie goes to the one listed first. Their protected centers may not touch,
+  even if one of them is disabled.
+- A position is within 1e9 of 0, and a side is from 1e-6 to 1e9. `reach` is at most 4. A tap at a NaN
+  or an infinity selects nothing.
+- A loaded profile is matched by target id, and scales with each target's size. Ids that the layout
+  lacks are kept for the next save.

@@ -64,7 +64,7 @@ pub type Learner { layout: Layout, settings: Settings, history: History, profile
   claim every pub method { @history.follows(old @history) }
   claim @history.windows.undo == @settings.undo_window
 
-// Where targets overlap or tie, the earlier one wins, so list the topmost first.
+// A tie goes to the earlier target, so where targets overlap, list the topmost first.
 pub fn Learner.new(targets: [Target], settings: Settings = Settings {}) -> Learner
     fails LayoutError {
   claim if succeeds {

@@ -111,3 +111,12 @@ test "after deleting back to a tap that's too old, the next tap corrects nothing
   learner.settle(1h)
   expect taught(learner, "abcd") == [1, 0, 0, 1]
 }
+
+test "one correction is enough to move a boundary a little, as in the README" {
+  var learner = Learner([key("reply", 0.0), key("delete", 40.0)])
+  tap = learner.tap(on_row(41.0), 0s, :right)
+  expect tap.choice.selected?.id == "delete"
+  _ = learner.undo(tap.id, 1s)
+  _ = learner.tap(on_row(35.0), 2s, :right)
+  expect learner.tap(on_row(41.0), 10s, :right).choice.selected?.id == "reply"
+}
