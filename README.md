@@ -59,13 +59,13 @@ demo/main.stet puts a simulated typist at a keyboard, and their typos fall from 
 ## What's proved
 - A tap in an enabled target's protected center selects that target, whatever has been learned or loaded.
 - A disabled target is never returned, as the selection or as a runner-up. Nor is a target that the tap is out of reach of.
-- A tap is recorded for at most one target, at most once, and only after its undo window has passed. A correction also waits out its redo's window.
+- A tap is recorded for at most one target, at most once, and only after its undo window has passed.
 - A tap that's undone in time is never recorded for the target that it selected.
 
 The proofs take each target's center and reach as the package computes them. That those have the sizes in the table above is only tested.
 
 ## What's only tested
-- Which undone taps count as corrections, by examples and against a plain model.
+- Which undone taps count as corrections, and that each waits until its redo is accepted, by examples and against a plain model.
 - The offsets, spreads and likelihoods, the sharing among neighbors, the order of runners-up and the flag for close calls.
 - That a new learner goes by the drawn edges, and that learning helps simulated people. It hasn't been tried on recordings of real ones.
 - Saving and loading.
