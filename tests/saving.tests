@@ -59,3 +59,55 @@ test "a damaged profile is refused, and changes nothing" {
   expect learner.load(damaged) fails BadProfile { .. }
   expect taught(learner, "ab") == [40, 20]
 }
+
+const plain_axis = `{"weight":4,"mean":0.25,"variance":0.5}`
+
+// A profile of four taps, which has these numbers on either axis.
+fn with_axis(weight: F64, mean: F64, variance: F64) -> Text {
+  odd = "\{\"weight\":{weight},\"mean\":{mean},\"variance\":{variance}}"
+  (x, y) = if each(true, false) { (odd[..], plain_axis) } else { (plain_axis, odd[..]) }
+  evidence = "\{\"taps\":4,\"corrections\":1,\"x\":{x},\"y\":{y}}"
+  "\{\"evidence\":[[\{\"target\":\"a\",\"hand\":\"unknown\"},{evidence}]]}"
+}
+
+// Each of these breaks one limit alone. A variance far below 0 would break two.
+test "numbers that are just past a limit are refused, on either axis" {
+  (weight, mean, variance) = each(
+    (-0.01, 0.25, 0.5),
+    (4.01, 0.25, 0.5),
+    (4.0, 0.25, -0.01),
+    (4.0, 10.01, 0.0),
+    (4.0, -10.01, 0.0),
+    (4.0, 0.0, 100.01),
+    (4.0, 6.0, 64.01),
+  )
+
+  var learner = practiced()
+  expect learner.load(with_axis(weight, mean, variance)) fails BadProfile { .. }
+  expect learner.save() == practiced().save()
+}
+
+test "numbers that are just at a limit load, and give sound likelihoods" {
+  (mean, variance) = each((0.0, 0.0), (10.0, 0.0), (-10.0, 0.0), (0.0, 100.0), (6.0, 64.0))
+  var learner = Learner(row("ab"))
+  learner.load(with_axis(each(0.0, 1e-300, 4.0), mean, variance))
+  choice = learner.choose(on_row(40.0))
+  selected = choice.selected else panic("the tap is within reach")
+  expect (selected.likelihood + choice.runners_up[0].likelihood).is_near(1.0, 1e-12)
+}
+
+test "there can be as many corrections as taps, and no fewer than none" {
+  var learner = Learner(row("ab"))
+  expect learner.load(sample.replace(`"corrections":1`, `"corrections":4`)) succeeds
+  expect learner.load(sample.replace(`"corrections":1`, `"corrections":-1`)) fails BadProfile { .. }
+}
+
+test "a load replaces what was learned, and taps that were still held teach afterward" {
+  var learner = practiced()
+  _ = learner.tap(on_row(20.0), 1h)
+  learner.load(sample)
+  expect taught(learner, "ab") == [4, 0]
+
+  learner.settle(2h)
+  expect taught(learner, "ab") == [5, 0]
+}
