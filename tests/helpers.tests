@@ -1,4 +1,5 @@
-import aim { Hand, Learner, Point, Rect, Target }
+import aim { Hand, Learner, Point, Rect, Settings, Target }
+import random { Rng }
 
 pub fn key(id: Str, x: F64, y: F64 = 0.0, width: F64 = 40.0) -> Target {
   Target { id, bounds: Rect { x, y, width, height: 40.0 } }
@@ -44,4 +45,29 @@ pub fn practice(edit learner: Learner, xs: [F64], rounds: Int, hand: Hand = :unk
   }
 
   learner.settle(now)
+}
+
+// Up to eight targets of many shapes, which may touch or overlap. Some of them are disabled.
+pub fn scattered(edit rng: Rng, settings: Settings) -> List<Target> {
+  var targets = List<Target>()
+  for number in 0..8 {
+    bounds = Rect {
+      x: 10.0 * F64(rng.between(-8, 8)),
+      y: 10.0 * F64(rng.between(-8, 8)),
+      width: 10.0 * F64(rng.between(1, 9)),
+      height: 10.0 * F64(rng.between(1, 9)),
+    }
+
+    more = targets + [Target { id: "{number}", bounds, is_enabled: rng.chance(0.85) }]
+    _ = Learner(more, settings) catch :centers_overlap(_, _) { continue }
+    targets = more
+  }
+
+  targets
+}
+
+// A point on one of the targets, or up to a quarter of its size outside it.
+pub fn somewhere_near(edit rng: Rng, targets: [Target]) -> Point {
+  Rect { x, y, width, height } = targets[rng.below(targets.size)].bounds
+  Point { x: x + width * (1.5 * rng.float() - 0.25), y: y + height * (1.5 * rng.float() - 0.25) }
 }

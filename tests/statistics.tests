@@ -1,0 +1,206 @@
+// Generated layouts, settings and taps, compared with a plain model of the statistics. The model
+// keeps every tap with its weight, and adds them all up whenever it's asked.
+
+import aim { Fraction, Hand, Learner, Memory, Point, Reach, Rect, Settings, Target }
+import random { Rng }
+import ./helpers { scattered, somewhere_near }
+
+type Axis = across | down
+
+fn coordinate(point: Point, axis: Axis) -> F64 {
+  if axis is :across { point.x } else { point.y }
+}
+
+fn start(rect: Rect, axis: Axis) -> F64 {
+  if axis is :across { rect.x } else { rect.y }
+}
+
+fn length(rect: Rect, axis: Axis) -> F64 {
+  if axis is :across { rect.width } else { rect.height }
+}
+
+fn shorter_side(rect: Rect) -> F64 { min(rect.width, rect.height) }
+
+// How far a point is from a target's middle, in the layout's units.
+fn miss(rect: Rect, point: Point, axis: Axis) -> F64 {
+  coordinate(point, axis) - start(rect, axis) - length(rect, axis) / 2.0
+}
+
+fn space_between(a: Rect, b: Rect) -> F64 {
+  squares = Axis.all.sum(axis => {
+    later_start = max(start(a, axis), start(b, axis))
+    earlier_end = min(start(a, axis) + length(a, axis), start(b, axis) + length(b, axis))
+    max(later_start - earlier_end, 0.0).powi(2)
+  })
+
+  squares.sqrt()
+}
+
+data Sample { weight: F64, value: F64 }
+
+fn weight_of(samples: [Sample]) -> F64 { samples.sum(sample => sample.weight) }
+
+fn mean_of(samples: [Sample]) -> F64 {
+  samples.sum(sample => sample.weight * sample.value) / weight_of(samples)
+}
+
+// The same samples, which together weigh no more than this.
+fn limited(samples: [Sample], limit: F64) -> List<Sample> {
+  total = weight_of(samples)
+  scale = if total > limit { limit / total } else { 1.0 }
+  samples.map(sample => Sample { ..sample, weight: sample.weight * scale })
+}
+
+data Curve { offset: F64, spread: F64, weight: F64 }
+
+data Accepted { target: Text, hand: Hand, point: Point }
+
+data Model { targets: List<Target>, settings: Settings, accepted: List<Accepted> = [] }
+
+fn Model.own_samples(self, target: Target, hand: Hand, axis: Axis) -> List<Sample> {
+  var samples = List<Sample>()
+  for tap in @accepted {
+    if tap.target != target.id or tap.hand != hand { continue }
+    samples = limited(samples, F64(@settings.memory - 1))
+    samples.push(Sample { weight: 1.0, value: miss(target.bounds, tap.point, axis) })
+  }
+
+  samples
+}
+
+// A neighbor's taps scatter in proportion to the borrower's size. A smaller neighbor's offset is
+// kept as a distance, while a larger one's shrinks to fit, and counts for less.
+fn Model.lent_samples(self, from: Target, to: Target, hand: Hand, axis: Axis) -> List<Sample> {
+  nearness = 1.0 - space_between(from.bounds, to.bounds) / (3.0 * shorter_side(to.bounds))
+  if from.id == to.id or nearness <= 0.0 { return [] }
+
+  samples = @own_samples(from, hand, axis)
+  mean = mean_of(samples)
+  scale = length(to.bounds, axis) / length(from.bounds, axis)
+  shrink = min(scale, 1.0)
+  samples.map(sample => Sample {
+    weight: sample.weight * 0.5 * (nearness * shrink).powi(2),
+    value: mean * shrink + (sample.value - mean) * scale,
+  })
+}
+
+fn Model.curve(self, target: Target, hand: Hand, axis: Axis) -> Curve {
+  size = length(target.bounds, axis)
+  assumed = [-size / 4.0, size / 4.0].map(value => Sample { weight: 2.0, value })
+  borrowed = limited(@targets.flat_map(other => @lent_samples(other, target, hand, axis)), 16.0)
+  samples = assumed + borrowed + @own_samples(target, hand, axis)
+  offset = mean_of(samples)
+  variance = mean_of(samples.map(each => Sample { ..each, value: (each.value - offset).powi(2) }))
+  Curve { offset, spread: max(variance.sqrt(), size / 8.0), weight: weight_of(samples) }
+}
+
+// Whether a point is within this far of a target's middle, on each axis.
+fn is_within(rect: Rect, point: Point, sides: F64, margin: F64) -> Bool {
+  Axis.all.all(axis => miss(rect, point, axis).abs() <= sides * length(rect, axis) / 2.0 + margin)
+}
+
+data Rated { target: Target, likelihood: F64, cost: F64 }
+
+// The targets within reach of a tap, with the likeliest first.
+fn Model.rate(self, point: Point, hand: Hand) -> List<Rated> {
+  nearby = @targets.filter(
+    target => is_within(target.bounds, point, 1.0, @settings.reach * shorter_side(target.bounds))
+  )
+
+  unit = nearby.map(target => shorter_side(target.bounds)).min() else return []
+  var trust = 0.0
+  for target in nearby {
+    weight = min(@curve(target, hand, :across).weight, @curve(target, hand, :down).weight)
+    trust = max(trust, (weight - 4.0) / weight)
+  }
+
+  dot = Rect { x: point.x, y: point.y, width: 0.0, height: 0.0 }
+  costs = nearby.map(target => {
+    learned = Axis.all.sum(axis => {
+      Curve { offset, spread, .. } = @curve(target, hand, axis)
+      ((miss(target.bounds, point, axis) - offset) / spread).powi(2) / 2.0 + spread.ln()
+    })
+
+    trust * learned + (1.0 - trust) * 16.0 * space_between(target.bounds, dot) / unit
+  })
+
+  rated = List.filled_by(nearby.size, at => Rated {
+    target: nearby[at],
+    likelihood: 1.0 / costs.sum(cost => (costs[at] - cost).exp()),
+    cost: costs[at],
+  })
+
+  rated.sorted_by(each => each.cost)
+}
+
+fn expect_same_choice(learner: Learner, model: Model, point: Point, hand: Hand) {
+  choice = learner.choose(point, hand)
+  rated = model.rate(point, hand)
+  protected = rated.first_where(
+    each => is_within(each.target.bounds, point, model.settings.protected_fraction, 0.0)
+  )
+
+  winner = protected else rated.first() else {
+    expect choice.selected is none and choice.runners_up.is_empty() and not choice.is_close
+    return
+  }
+
+  expect (choice.selected is not none) == winner.target.is_enabled
+  if choice.selected is some(selected) {
+    expect selected.id == winner.target.id and selected.likelihood.is_near(winner.likelihood, 1e-9)
+  }
+
+  rivals = rated.filter(each => each.target.is_enabled and each.target.id != winner.target.id)
+  expect choice.runners_up.size == rivals.size
+  for at, rival in rivals {
+    // Likelihoods that round to 0 may come in either order.
+    expect choice.runners_up[at].id == rival.target.id or rival.likelihood < 1e-300
+    expect choice.runners_up[at].likelihood.is_near(rival.likelihood, 1e-9)
+  }
+
+  threshold = model.settings.close_ratio * winner.likelihood
+  expect choice.is_close == (protected is none and rivals.any(each => each.likelihood >= threshold))
+}
+
+fn expect_same_habit(learner: Learner, model: Model, target: Target, hand: Hand) {
+  habit = learner.habit(target.id, hand)
+  for axis in Axis.all {
+    curve = model.curve(target, hand, axis)
+    expect coordinate(habit.offset, axis).is_near(curve.offset, 1e-9)
+    expect coordinate(habit.spread, axis).is_near(curve.spread, 1e-9)
+  }
+}
+
+fn any_settings(edit rng: Rng) -> Settings {
+  Settings {
+    protected_fraction: Fraction.of(0.1 + 0.6 * rng.float()) else panic("it's under 1"),
+    reach: Reach.of(2.0 * rng.float()) else panic("it's under 4"),
+    close_ratio: Fraction.of(0.01 + 0.9 * rng.float()) else panic("it's under 1"),
+    memory: Memory.of([1, 3, 12, 100][rng.below(4)]) else panic("it's at least 1"),
+  }
+}
+
+test "habits and choices are what the plain model says" (seed: u64) {
+  set_time_limit(120s)
+  var rng = random.new(seed)
+  settings = any_settings(edit rng)
+  targets = scattered(edit rng, settings)
+  var learner = Learner(targets, settings), model = Model { targets, settings }
+  for step in 0..120 {
+    // One hand does most of the tapping, so that it reaches the limit on what's borrowed.
+    hand = if rng.chance(0.8) { Hand.right } else { Hand.all[rng.below(3)] }
+    point = somewhere_near(edit rng, targets)
+    if step % 8 == 0 { expect_same_choice(learner, model, point, hand) }
+
+    foreseen = learner.choose(point, hand)
+    expect learner.tap(point, 10s * step, hand).choice == foreseen
+    learner.settle(10s * step + 5s)
+    if foreseen.selected is some(selected) {
+      model.accepted.push(Accepted { target: selected.id, hand, point })
+    }
+  }
+
+  for target in targets {
+    for hand in Hand.all { expect_same_habit(learner, model, target, hand) }
+  }
+}
