@@ -12,6 +12,7 @@
 
 ## Rules that must always hold
 1. A tap in an enabled target's protected center selects that target, whatever has been learned.
+   A center lies inside its target, and is never empty.
 2. A disabled target is never returned, not even as a runner-up.
 3. No tap teaches more than one target, or teaches twice.
 4. A tap teaches nothing while it can still be undone.

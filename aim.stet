@@ -6,7 +6,7 @@ import ./src/choice { decide, is_safe }
 import ./src/estimate { estimate }
 import ./src/geometry
 import ./src/history { History, Windows }
-import ./src/layout { Layout }
+import ./src/layout { Layout, is_usable }
 import ./src/profile { Key, Profile }
 import ./src/scoring
 
@@ -62,11 +62,15 @@ pub type Learner { layout: Layout, settings: Settings, history: History, profile
   claim every pub method except [set_enabled] { identical(@layout, old @layout) }
   claim every pub method except [tap, undo, settle, load] { identical(@profile, old @profile) }
   claim every pub method { @history.follows(old @history) }
+  claim every pub method { identical(@settings, old @settings) }
   claim @history.windows.undo == @settings.undo_window
+  claim @history.windows.redo == @settings.redo_window
 
 // A tie goes to the earlier target, so where targets overlap, list the topmost first.
 pub fn Learner.new(targets: [Target], settings: Settings = Settings {}) -> Learner
     fails LayoutError {
+  claim succeeds == is_usable(targets, settings.protected_fraction)
+  claim if succeeds { identical(result.settings, settings) }
   claim if succeeds {
     result.layout.is_made_of(targets, settings.protected_fraction, settings.reach)
   }

@@ -28,12 +28,29 @@ internal fn Rect.area(self) -> Area { @grown(0.0, 0.0) }
 
 // The middle part, which has this fraction of the width and of the height.
 internal fn Rect.middle(self, fraction: F64) -> Area {
-  inset = (1.0 - fraction) / 2.0
-  @grown(-inset * @width, -inset * @height)
+  claim if @is_in_range() and 0.0 < fraction < 1.0 { result.is_center_of(self, fraction) }
+
+  (left, right) = middle_part(@x, @width, fraction)
+  (top, bottom) = middle_part(@y, @height, fraction)
+  Area { left, top, right, bottom }
+}
+
+fn middle_part(start: F64, length: F64, fraction: F64) -> (F64, F64) {
+  claim if is_span(start, length) and 0.0 < fraction < 1.0 {
+    is_centered(result.0, result.1, start, length, fraction)
+  }
+
+  inset = (1.0 - fraction) / 2.0 * length
+
+  // Rounding could make the ends of a tiny part pass each other, and leave it empty.
+  midpoint = start + length / 2.0
+  (min(start + inset, midpoint), max(start + length - inset, midpoint))
 }
 
 // The rectangle and a margin around it, which is this multiple of its shorter side.
 internal fn Rect.with_margin(self, multiple: F64) -> Area {
+  claim if @is_in_range() and 0.0 <= multiple <= 4.0 { result.is_reach_of(self, multiple) }
+
   margin = multiple * @shorter_side()
   @grown(margin, margin)
 }
@@ -68,4 +85,45 @@ internal fn Area.gap(self, other: Area) -> F64 {
   dx = max(max(other.left - @right, @left - other.right), 0.0)
   dy = max(max(other.top - @bottom, @top - other.bottom), 0.0)
   (dx * dx + dy * dy).sqrt()
+}
+
+// The claims are written in terms of these definitions, which share nothing with the code above.
+
+internal spec fn Rect.lies_between(self, inner: Area, outer: Area) -> Bool {
+  outer.left <= @x <= inner.left <= inner.right <= @x + @width <= outer.right
+    and outer.top <= @y <= inner.top <= inner.bottom <= @y + @height <= outer.bottom
+}
+
+// A center lies inside its rectangle, has the midpoint in it, and covers this fraction of each
+// side.
+internal spec fn Area.is_center_of(self, rect: Rect, fraction: F64) -> Bool {
+  is_centered(@left, @right, rect.x, rect.width, fraction)
+    and is_centered(@top, @bottom, rect.y, rect.height, fraction)
+}
+
+spec fn is_span(start: F64, length: F64) -> Bool { start.abs() <= 1e9 and 1e-6 <= length <= 1e9 }
+
+spec fn is_centered(low: F64, high: F64, start: F64, length: F64, fraction: F64) -> Bool {
+  start <= low <= start + length / 2.0 <= high <= start + length
+    and is_about(low, start + length * (0.5 - fraction / 2.0), start, length)
+    and is_about(high, start + length * (0.5 + fraction / 2.0), start, length)
+}
+
+// A reach takes in its whole rectangle, and goes this many shorter sides past each edge.
+internal spec fn Area.is_reach_of(self, rect: Rect, multiple: F64) -> Bool {
+  margin = multiple * min(rect.width, rect.height)
+  is_around(@left, @right, rect.x, rect.width, margin)
+    and is_around(@top, @bottom, rect.y, rect.height, margin)
+}
+
+spec fn is_around(low: F64, high: F64, start: F64, length: F64, margin: F64) -> Bool {
+  low == start - margin
+    and high == start + length + margin
+    and low <= start
+    and start + length <= high
+}
+
+// This allows for rounding, and no more.
+spec fn is_about(edge: F64, exact: F64, start: F64, length: F64) -> Bool {
+  (edge - exact).abs() <= 1e-14 * (start.abs() + length)
 }

@@ -34,6 +34,7 @@ pub type Reach = F64 where 0.0 <= it <= 4.0
 pub type Layout { pub readonly places: List<Place> }
   claim are_distinct(@places)
   claim every place in @places { place.reach.covers(place.center) }
+  claim every place in @places { place.target.bounds.lies_between(place.center, place.reach) }
 
 // No two places share an id, or any point of their centers.
 pub spec fn are_distinct(places: [Place]) -> Bool {
@@ -67,7 +68,7 @@ pub fn Layout.new(targets: [Target], protected_fraction: Fraction, reach: Reach)
   Layout { places }
 }
 
-spec fn is_usable(targets: [Target], fraction: F64) -> Bool {
+pub spec fn is_usable(targets: [Target], fraction: F64) -> Bool {
   every i, later in targets {
     later.bounds.is_in_range() and every j in 0..i {
       targets[j].id != later.id
@@ -81,6 +82,8 @@ pub spec fn Layout.is_made_of(self, targets: [Target], fraction: F64, reach: F64
     identical(place.target, targets[at])
       and identical(place.center, targets[at].bounds.middle(fraction))
       and identical(place.reach, targets[at].bounds.with_margin(reach))
+      and place.center.is_center_of(targets[at].bounds, fraction)
+      and place.reach.is_reach_of(targets[at].bounds, reach)
   }
 }
 

@@ -9,6 +9,14 @@ test "a target's center and reach follow from its size" {
   expect layout.places[0].reach == Area { left: 70.0, top: -20.0, right: 330.0, bottom: 80.0 }
 }
 
+test "rounding doesn't leave a tiny center empty" {
+  (start, length, fraction) = each((1e9, 1.12e-6, 0.01), (0.1 * 3.0, 40.1, 1e-17))
+  speck = Target { id: "speck", bounds: Rect { x: start, y: start, width: length, height: length } }
+  layout = Layout([speck], Fraction.of(fraction) else panic("it's a fraction"), 0.75)
+  midpoint = start + length / 2.0
+  expect layout.places[0].center.contains(Point { x: midpoint, y: midpoint })
+}
+
 test "two targets can't have one id" {
   expect Layout([square("a", 0.0), square("a", 40.0)], 0.5, 0.75) fails :duplicate_id("a")
 }
@@ -20,13 +28,15 @@ test "targets may overlap, but their centers may not even touch" {
 
 test "bounds that can't be worked with are refused" {
   var target = square("a", 0.0)
-  huge = each(F64.nan(), F64.infinity(), 2e9, -2e9)
-  match each(0..6) {
+  huge = each(F64.nan(), F64.infinity(), 1.001e9, -1.001e9, 2e9, -2e9)
+  match each(0..8) {
     0 => target.bounds.x = huge
     1 => target.bounds.y = huge
     2 => target.bounds.width = huge
     3 => target.bounds.height = huge
     4 => target.bounds.width = 0.0
+    5 => target.bounds.width = 0.999e-6
+    6 => target.bounds.height = 0.999e-6
     else => target.bounds.height = -1.0
   }
 
