@@ -2,7 +2,7 @@
 
 pub module
 
-import ./src/choice { decide, is_safe }
+import ./src/choice { decide, favors_lowest_cost, is_safe }
 import ./src/estimate { estimate }
 import ./src/geometry
 import ./src/history { History, Windows }
@@ -89,6 +89,7 @@ pub fn Learner.set_enabled(edit self, id: Str, is_enabled: Bool) fails UnknownTa
 // Says what a tap here would select, without learning from it.
 pub fn Learner.choose(self, point: Point, hand: Hand = :unknown) -> Choice {
   claim is_safe(result, @layout, point)
+  claim is_likeliest(result, @profile, @layout, point, hand)
 
   nearby = @layout.near(point)
   costs = scoring.costs(@profile, @layout, nearby, point, hand)
@@ -98,6 +99,7 @@ pub fn Learner.choose(self, point: Point, hand: Hand = :unknown) -> Choice {
 // Reports a tap, and says what it selects.
 pub fn Learner.tap(edit self, point: Point, now: Duration, hand: Hand = :unknown) -> Tap {
   claim is_safe(result.choice, @layout, point)
+  claim is_likeliest(result.choice, @profile, @layout, point, hand)
   claim if result.choice.selected is some(selected) { @history.holds(result.id, selected.id, now) }
   claim @history.has_issued_just(result.id, old @history)
   claim @learned_just_what_was_due(old self, now)
@@ -149,6 +151,17 @@ pub fn Learner.save(self) -> Text { @profile.to_json() }
 // Replaces what has been learned with what `save` returned. That may come from another layout:
 // targets are matched by id, and those that this one lacks are kept for the next save.
 pub fn Learner.load(edit self, saved: Str) fails BadProfile { @profile = Profile.from_json(saved) }
+
+spec fn is_likeliest(
+  choice: Choice,
+  profile: Profile,
+  layout: Layout,
+  point: Point,
+  hand: Hand,
+) -> Bool {
+  nearby = layout.near(point)
+  favors_lowest_cost(choice, nearby, scoring.costs(profile, layout, nearby, point, hand), point)
+}
 
 // Each target has gained one tap for each held tap that was due to teach it, and those are no
 // longer held. A target with none due is exactly as it was.

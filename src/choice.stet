@@ -21,6 +21,13 @@ pub fn decide(nearby: [Place], costs: [F64], point: Point, close_ratio: F64) -> 
 
   claim result.honors_centers(nearby, point)
   claim result.names_only_enabled(nearby)
+  claim favors_lowest_cost(result, nearby, costs, point)
+  claim result.names_none_twice()
+  claim result.is_in_order()
+  claim every place in nearby {
+    if place.target.is_enabled { result.names(place.target.id) }
+  }
+
   claim if not nearby.is_empty() and nearby.all(place => place.target.is_enabled) {
     result.selected is not none
   }
@@ -35,6 +42,19 @@ pub fn decide(nearby: [Place], costs: [F64], point: Point, close_ratio: F64) -> 
   for at, place in nearby {
     invariant (selected is not none) == (winner < at and nearby[winner].target.is_enabled)
     invariant if selected is some(found) { found.id == nearby[winner].target.id }
+    invariant every rival in runners_up {
+      any seen in 0..at { seen != winner and nearby[seen].target.id == rival.id }
+    }
+
+    invariant every i, a in runners_up {
+      every j, b in runners_up { i == j or a.id != b.id }
+    }
+
+    invariant every seen in 0..at {
+      if seen != winner and nearby[seen].target.is_enabled {
+        any rival in runners_up { rival.id == nearby[seen].target.id }
+      }
+    }
 
     if not place.target.is_enabled { continue }
     candidate = Candidate { id: place.target.id, likelihood: likelihoods[at] }
@@ -62,9 +82,37 @@ fn likelihoods_of(costs: [F64]) -> List<F64> {
 pub spec fn is_safe(choice: Choice, layout: Layout, point: Point) -> Bool {
   choice.honors_centers(layout.places, point)
     and choice.names_only_enabled(layout.places)
+    and choice.names_none_twice()
+    and choice.is_in_order()
+    and choice.selects_if_it_can(layout.places, point)
     and every place in layout.places {
-      if choice.names(place.target.id) { place.target.is_enabled and place.reach.contains(point) }
+      choice.names(place.target.id) == (place.target.is_enabled and place.reach.contains(point))
     }
+}
+
+// Outside the centers, the lowest cost wins, and a tie goes to the earlier place.
+pub spec fn favors_lowest_cost(
+  choice: Choice,
+  places: [Place],
+  costs: [F64],
+  point: Point,
+) -> Bool {
+  costs.size == places.size
+    and if every place in places { not place.center.contains(point) } {
+      every at, place in places {
+        if is_first_lowest(costs, at) { choice.goes_to(place) }
+      }
+    }
+}
+
+spec fn is_first_lowest(costs: [F64], at: Int) -> Bool {
+  0 <= at < costs.size and every other, cost in costs {
+    if other < at { costs[at] < cost } else { costs[at] <= cost }
+  }
+}
+
+spec fn Choice.goes_to(self, place: Place) -> Bool {
+  if place.target.is_enabled { @selects(place.target.id) } else { @selected is none }
 }
 
 spec fn Choice.selects(self, id: Str) -> Bool { @selected is some(winner) and winner.id == id }
@@ -75,9 +123,26 @@ spec fn Choice.names(self, id: Str) -> Bool {
 
 spec fn Choice.honors_centers(self, places: [Place], point: Point) -> Bool {
   every place in places {
-    if place.center.contains(point) {
-      if place.target.is_enabled { @selects(place.target.id) } else { @selected is none }
-    }
+    if place.center.contains(point) { @goes_to(place) and not @is_close }
+  }
+}
+
+// Only a disabled target can keep a tap that's within reach from selecting anything.
+spec fn Choice.selects_if_it_can(self, places: [Place], point: Point) -> Bool {
+  @selected is not none
+    or (every place in places { not place.reach.contains(point) })
+    or any place in places { place.reach.contains(point) and not place.target.is_enabled }
+}
+
+spec fn Choice.is_in_order(self) -> Bool {
+  every i, later in @runners_up {
+    every j in 0..i { not @runners_up[j].likelihood < later.likelihood }
+  }
+}
+
+spec fn Choice.names_none_twice(self) -> Bool {
+  every i, a in @runners_up {
+    not @selects(a.id) and every j, b in @runners_up { i == j or a.id != b.id }
   }
 }
 

@@ -93,6 +93,7 @@ pub fn Layout.place(self, id: Str) -> read Place? {
 
 pub fn Layout.near(self, point: Point) -> List<Place> {
   claim are_distinct(result)
+  claim identical(result, @places.filter(place => place.reach.contains(point)))
 
   @places.filter(place => place.reach.contains(point))
 }
