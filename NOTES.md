@@ -18,7 +18,7 @@
 4. A tap teaches nothing while it can still be undone.
 5. A tap that I undid in time never teaches the target that it wrongly selected.
 6. A tap never selects a target that it's far from.
-7. Until something has been learned, a tap selects the target that it's drawn on.
+7. Until something has been learned of a hand, its tap selects the target that it's drawn on.
 
 ## Other rules that a user would notice
 - A tap after an undo is paired with the tap that was undone last. Of several undone at the same

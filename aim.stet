@@ -2,7 +2,7 @@
 
 pub module
 
-import ./src/choice { decide, favors_lowest_cost, is_safe }
+import ./src/choice { decide, favors_lowest_cost, free_places_win, goes_by_drawing, is_safe }
 import ./src/estimate { estimate }
 import ./src/geometry
 import ./src/history { History, Windows }
@@ -72,6 +72,10 @@ pub fn Learner.new(targets: [Target], settings: Settings = Settings {}) -> Learn
   claim succeeds == is_usable(targets, settings.protected_fraction)
   claim if succeeds { identical(result.settings, settings) }
   claim if succeeds {
+    every hand: Hand { result.profile.knows_nothing_of(hand) }
+  }
+
+  claim if succeeds {
     result.layout.is_made_of(targets, settings.protected_fraction, settings.reach)
   }
 
@@ -90,16 +94,23 @@ pub fn Learner.set_enabled(edit self, id: Str, is_enabled: Bool) fails UnknownTa
 pub fn Learner.choose(self, point: Point, hand: Hand = :unknown) -> Choice {
   claim is_safe(result, @layout, point)
   claim is_likeliest(result, @profile, @layout, point, hand)
+  claim if @profile.knows_nothing_of(hand) { goes_by_drawing(result, @layout.places, point) }
 
   nearby = @layout.near(point)
   costs = scoring.costs(@profile, @layout, nearby, point, hand)
-  decide(nearby, costs, point, @settings.close_ratio)
+  decided = decide(nearby, costs, point, @settings.close_ratio)
+  prove if @profile.knows_nothing_of(hand) { goes_by_drawing(decided, @layout.places, point) } by {
+    free_places_win(decided, @layout, costs, point)
+  }
+
+  decided
 }
 
 // Reports a tap, and says what it selects.
 pub fn Learner.tap(edit self, point: Point, now: Duration, hand: Hand = :unknown) -> Tap {
   claim is_safe(result.choice, @layout, point)
   claim is_likeliest(result.choice, @profile, @layout, point, hand)
+  claim if @profile.knows_nothing_of(hand) { goes_by_drawing(result.choice, @layout.places, point) }
   claim if result.choice.selected is some(selected) { @history.holds(result.id, selected.id, now) }
   claim @history.has_issued_just(result.id, old @history)
   claim @learned_just_what_was_due(old self, now)

@@ -90,6 +90,51 @@ pub spec fn is_safe(choice: Choice, layout: Layout, point: Point) -> Bool {
     }
 }
 
+// A tap that's on any target goes to one that it's on. Outside the centers, that's the earliest.
+pub spec fn goes_by_drawing(choice: Choice, places: [Place], point: Point) -> Bool {
+  top = first_drawn_at(places, point) else return true
+  if any place in places { place.center.contains(point) } {
+    any place in places {
+      place.target.bounds.is_drawn_at(point) and choice.goes_to(place)
+    }
+  } else {
+    choice.goes_to(top)
+  }
+}
+
+spec fn first_drawn_at(places: [Place], point: Point) -> Place? {
+  places.filter(place => place.target.bounds.is_drawn_at(point)).first()
+}
+
+// If only the targets that a tap is on cost nothing, then going by cost is going by the drawing.
+pub proof fn free_places_win(choice: Choice, layout: Layout, costs: [F64], point: Point) {
+  spec nearby = layout.places.filter(place => place.reach.contains(point))
+
+  require choice.honors_centers(layout.places, point)
+  require favors_lowest_cost(choice, nearby, costs, point)
+  require every at, place in nearby {
+    if place.target.bounds.is_drawn_at(point) { costs[at] == 0.0 } else { costs[at] > 0.0 }
+  }
+
+  claim goes_by_drawing(choice, layout.places, point)
+
+  reach_keeps_first_drawn(layout.places, point)
+  if nearby.find_where(place => place.target.bounds.is_drawn_at(point)) is some(at) {
+    prove is_first_lowest(costs, at)
+    prove identical(first_drawn_at(nearby, point), some(nearby[at]))
+  }
+}
+
+proof fn reach_keeps_first_drawn(places: [Place], point: Point) {
+  require every place in places { place.target.bounds.lies_between(place.center, place.reach) }
+  claim identical(
+    places
+      .filter(place => place.reach.contains(point))
+      .filter(place => place.target.bounds.is_drawn_at(point)),
+    places.filter(place => place.target.bounds.is_drawn_at(point)),
+  )
+}
+
 // Outside the centers, the lowest cost wins, and a tie goes to the earlier place.
 pub spec fn favors_lowest_cost(
   choice: Choice,

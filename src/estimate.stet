@@ -32,6 +32,8 @@ pub data Estimate {
 }
 
 pub fn estimate(profile: Profile, layout: Layout, target: Target, hand: Hand) -> Estimate {
+  claim if profile.knows_nothing_of(hand) { result.trust == 0.0 }
+
   own = profile.evidence_for(Key { target: target.id, hand })
   (borrowed_x, borrowed_y) = borrow(profile, layout, target, hand)
   x = assumed.merged(borrowed_x).merged(own.x)
@@ -46,16 +48,22 @@ pub fn estimate(profile: Profile, layout: Layout, target: Target, hand: Hand) ->
 // Pools the evidence of a target's neighbors, for each axis. Nothing that's borrowed is stored, so
 // evidence can't be counted twice by being passed around.
 fn borrow(profile: Profile, layout: Layout, target: Target, hand: Hand) -> (Moments, Moments) {
+  claim if profile.knows_nothing_of(hand) { result.0.weight == 0.0 and result.1.weight == 0.0 }
+
   area = target.bounds.area()
   radius = neighborhood * target.bounds.shorter_side()
   var x = Moments {}, y = Moments {}
   for place in layout.places {
+    invariant if profile.knows_nothing_of(hand) { x.weight == 0.0 and y.weight == 0.0 }
+
     other = place.target
     gap = area.gap(other.bounds.area())
     if gap >= radius or other.id == target.id { continue }
 
-    share = touching_share * (1.0 - gap / radius).powi(2)
     evidence = profile.evidence_for(Key { target: other.id, hand })
+    if evidence.taps == 0 { continue }
+
+    share = touching_share * (1.0 - gap / radius).powi(2)
     x = x.merged(lent(evidence.x, share, other.bounds.width / target.bounds.width))
     y = y.merged(lent(evidence.y, share, other.bounds.height / target.bounds.height))
   }

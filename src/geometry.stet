@@ -89,6 +89,11 @@ internal fn Area.gap(self, other: Area) -> F64 {
 
 // The claims are written in terms of these definitions, which share nothing with the code above.
 
+// The edges count as part of it.
+internal spec fn Rect.is_drawn_at(self, point: Point) -> Bool {
+  @x <= point.x <= @x + @width and @y <= point.y <= @y + @height
+}
+
 internal spec fn Rect.lies_between(self, inner: Area, outer: Area) -> Bool {
   outer.left <= @x <= inner.left <= inner.right <= @x + @width <= outer.right
     and outer.top <= @y <= inner.top <= inner.bottom <= @y + @height <= outer.bottom

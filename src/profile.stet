@@ -58,6 +58,12 @@ fn Profile.learn_one(edit self, lesson: Lesson, memory: Memory) {
   }
 }
 
+pub spec fn Profile.knows_nothing_of(self, hand: Hand) -> Bool {
+  every key: Key {
+    if key.hand == hand { identical(@evidence_for(key), Evidence {}) }
+  }
+}
+
 pub spec fn Profile.has_gained(self, before: Profile, key: Key, taps: Int) -> Bool {
   @evidence_for(key).taps == before.evidence_for(key).taps + taps
     and (taps > 0 or identical(@evidence_for(key), before.evidence_for(key)))

@@ -22,6 +22,13 @@ pub fn costs(
   point: Point,
   hand: Hand,
 ) -> List<F64> {
+  claim result.size == nearby.size
+  claim if profile.knows_nothing_of(hand) {
+    every at, place in nearby {
+      if place.target.bounds.is_drawn_at(point) { result[at] == 0.0 } else { result[at] > 0.0 }
+    }
+  }
+
   estimates = nearby.map(place => estimate(profile, layout, place.target, hand))
 
   // All the targets share one unit and one trust, or their costs couldn't be compared.
@@ -29,9 +36,21 @@ pub fn costs(
   trust = estimates.map(learned => learned.trust).max() else return []
   List.filled_by(nearby.size, at => {
     bounds = nearby[at].target.bounds
-    drawn = edge_steepness * bounds.area().distance_to(point) / unit
+    drawn = drawn_cost(bounds, point, unit)
+    if trust == 0.0 { return drawn }
     (1.0 - trust) * drawn + trust * bell_curve_cost(bounds, estimates[at], point)
   })
+}
+
+fn drawn_cost(bounds: Rect, point: Point, unit: F64) -> F64 {
+  claim if bounds.is_drawn_at(point) { result == 0.0 } else { result > 0.0 }
+
+  area = bounds.area()
+  if area.contains(point) { return 0.0 }
+
+  // A tiny distance can round to 0, which would tie with the target that the tap is really on.
+  cost = edge_steepness * area.distance_to(point) / unit
+  if cost > 0.0 { cost } else { F64.smallest_normal() }
 }
 
 fn bell_curve_cost(bounds: Rect, learned: Estimate, point: Point) -> F64 {

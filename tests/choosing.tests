@@ -1,5 +1,6 @@
 import aim { Learner, Point, Rect, Settings, Target }
-import ./helpers { key, keyboard, on_row, row, selected_at }
+import random
+import ./helpers { key, keyboard, on_row, row, scattered, selected_at }
 
 test "a new learner selects the key that a tap is drawn on, even in its corners" {
   keys = keyboard()
@@ -13,6 +14,42 @@ test "a new learner selects the key that a tap is drawn on, even in its corners"
       }
     }
   }
+}
+
+test "a new learner goes by the drawn edges of any layout, on them and a hair to each side" (
+  seed: u64,
+) {
+  var rng = random.new(seed)
+  targets = scattered(edit rng, Settings { protected_fraction: 0.01 })
+  learner = Learner(targets, Settings { protected_fraction: 0.01 })
+  for target in targets {
+    Rect { x, y, width, height } = target.bounds
+    for across in around([x, x + width, x + 1.0]) {
+      for down in around([y, y + height, y + 1.0]) {
+        point = Point { x: across, y: down }
+        if targets.any(other => is_on(other.bounds, point, 0.49)) { continue }
+        top = targets.first_where(other => is_on(other.bounds, point, 0.0)) else continue
+        expect selected_at(learner, point) == if top.is_enabled { top.id } else { none }
+      }
+    }
+  }
+}
+
+// Each of these numbers, and the floats that are next to it.
+fn around(edges: [F64]) -> List<F64> {
+  edges.flat_map(edge => [edge.nextafter(-1e9), edge, edge.nextafter(1e9)])
+}
+
+// Whether a point is on a rectangle, less this fraction of it at each edge.
+fn is_on(rect: Rect, point: Point, inset: F64) -> Bool {
+  Rect { x, y, width, height } = rect
+  x + inset * width <= point.x <= x + (1.0 - inset) * width
+    and y + inset * height <= point.y <= y + (1.0 - inset) * height
+}
+
+test "a tap that's too near an edge for its distance to be squared is still on its own side" {
+  learner = Learner([key("a", -40.0), key("b", 0.0)])
+  expect selected_at(learner, on_row(each(1e-200, 5e-324))) == "b"
 }
 
 test "a gap is split down its middle, whatever the sizes on each side" {
