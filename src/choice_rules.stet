@@ -1,0 +1,125 @@
+// The terms and lemmas for the claims about choosing. None of this is compiled.
+
+part of choice
+
+// What a choice guarantees, whatever has been learned.
+pub spec fn is_safe(choice: Choice, layout: Layout, point: Point) -> Bool {
+  choice.honors_centers(layout.places, point)
+    and choice.names_only_enabled(layout.places)
+    and choice.names_none_twice()
+    and choice.is_in_order()
+    and choice.selects_if_it_can(layout.places, point)
+    and every place in layout.places {
+      choice.names(place.target.id) == (place.target.is_enabled and place.reach.contains(point))
+    }
+}
+
+// A tap that's on any target goes to one that it's on. Outside the centers, that's the earliest.
+pub spec fn goes_by_drawing(choice: Choice, places: [Place], point: Point) -> Bool {
+  top = first_drawn_at(places, point) else return true
+  if any place in places { place.center.contains(point) } {
+    any place in places {
+      place.target.bounds.is_drawn_at(point) and choice.goes_to(place)
+    }
+  } else {
+    choice.goes_to(top)
+  }
+}
+
+spec fn first_drawn_at(places: [Place], point: Point) -> Place? {
+  places.filter(place => place.target.bounds.is_drawn_at(point)).first()
+}
+
+// If only the targets that a tap is on cost nothing, then going by cost is going by the drawing.
+pub proof fn free_places_win(choice: Choice, layout: Layout, costs: [F64], point: Point) {
+  spec nearby = layout.places.filter(place => place.reach.contains(point))
+
+  require choice.honors_centers(layout.places, point)
+  require favors_lowest_cost(choice, nearby, costs, point)
+  require every at, place in nearby {
+    if place.target.bounds.is_drawn_at(point) { costs[at] == 0.0 } else { costs[at] > 0.0 }
+  }
+
+  claim goes_by_drawing(choice, layout.places, point)
+
+  reach_keeps_first_drawn(layout.places, point)
+  if nearby.find_where(place => place.target.bounds.is_drawn_at(point)) is some(at) {
+    prove is_first_lowest(costs, at)
+    prove identical(first_drawn_at(nearby, point), some(nearby[at]))
+  }
+}
+
+proof fn reach_keeps_first_drawn(places: [Place], point: Point) {
+  require every place in places { place.target.bounds.lies_between(place.center, place.reach) }
+  claim identical(
+    places
+      .filter(place => place.reach.contains(point))
+      .filter(place => place.target.bounds.is_drawn_at(point)),
+    places.filter(place => place.target.bounds.is_drawn_at(point)),
+  )
+}
+
+// Outside the centers, the lowest cost wins, and a tie goes to the earlier place.
+pub spec fn favors_lowest_cost(
+  choice: Choice,
+  places: [Place],
+  costs: [F64],
+  point: Point,
+) -> Bool {
+  costs.size == places.size
+    and if every place in places { not place.center.contains(point) } {
+      every at, place in places {
+        if is_first_lowest(costs, at) { choice.goes_to(place) }
+      }
+    }
+}
+
+spec fn is_first_lowest(costs: [F64], at: Int) -> Bool {
+  0 <= at < costs.size and every other, cost in costs {
+    if other < at { costs[at] < cost } else { costs[at] <= cost }
+  }
+}
+
+spec fn Choice.goes_to(self, place: Place) -> Bool {
+  if place.target.is_enabled { @selects(place.target.id) } else { @selected is none }
+}
+
+spec fn Choice.selects(self, id: Str) -> Bool { @selected is some(winner) and winner.id == id }
+
+spec fn Choice.names(self, id: Str) -> Bool {
+  @selects(id) or any rival in @runners_up { rival.id == id }
+}
+
+spec fn Choice.honors_centers(self, places: [Place], point: Point) -> Bool {
+  every place in places {
+    if place.center.contains(point) { @goes_to(place) and not @is_close }
+  }
+}
+
+// Only a disabled target can keep a tap that's within reach from selecting anything.
+spec fn Choice.selects_if_it_can(self, places: [Place], point: Point) -> Bool {
+  @selected is not none
+    or (every place in places { not place.reach.contains(point) })
+    or any place in places { place.reach.contains(point) and not place.target.is_enabled }
+}
+
+spec fn Choice.is_in_order(self) -> Bool {
+  every i, later in @runners_up {
+    every j in 0..i { not @runners_up[j].likelihood < later.likelihood }
+  }
+}
+
+spec fn Choice.names_none_twice(self) -> Bool {
+  every i, a in @runners_up {
+    not @selects(a.id) and every j, b in @runners_up { i == j or a.id != b.id }
+  }
+}
+
+spec fn Choice.names_only_enabled(self, places: [Place]) -> Bool {
+  (if @selected is some(winner) { is_enabled_in(places, winner.id) })
+    and every rival in @runners_up { is_enabled_in(places, rival.id) }
+}
+
+spec fn is_enabled_in(places: [Place], id: Str) -> Bool {
+  any place in places { place.target.id == id and place.target.is_enabled }
+}
