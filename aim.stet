@@ -5,7 +5,7 @@ pub module
 import ./src/choice { decide, favors_lowest_cost, free_places_win, goes_by_drawing, is_safe }
 import ./src/estimate { estimate }
 import ./src/geometry
-import ./src/history { History, Windows }
+import ./src/history { History, Touch, Windows }
 import ./src/layout { Layout, is_usable }
 import ./src/profile { Key, Profile }
 import ./src/scoring
@@ -111,7 +111,16 @@ pub fn Learner.tap(edit self, point: Point, now: Duration, hand: Hand = :unknown
   claim is_safe(result.choice, @layout, point)
   claim is_likeliest(result.choice, @profile, @layout, point, hand)
   claim if @profile.knows_nothing_of(hand) { goes_by_drawing(result.choice, @layout.places, point) }
-  claim if result.choice.selected is some(selected) { @history.holds(result.id, selected.id, now) }
+  claim if result.choice.selected is some(selected) {
+    any place in @layout.places {
+      place.target.id == selected.id
+        and @history.holds(Touch { id: result.id, point, hand, at: now, place })
+    }
+  } else {
+    @history.has_no_trace_of(result.id)
+  }
+
+  claim @history.keeps_standing(old @history, now, none)
   claim @history.has_issued_just(result.id, old @history)
   claim @learned_just_what_was_due(old self, now)
 
@@ -129,6 +138,8 @@ pub fn Learner.tap(edit self, point: Point, now: Duration, hand: Hand = :unknown
 pub fn Learner.undo(edit self, id: TapId, now: Duration) -> Bool {
   claim result == (old @history).can_undo(id, now)
   claim not @history.is_standing(id)
+  claim if result { @history.has_no_correction_by(id) }
+  claim @history.keeps_standing(old @history, now, id)
   claim @learned_just_what_was_due(old self, now)
 
   @settle(now)
@@ -138,6 +149,7 @@ pub fn Learner.undo(edit self, id: TapId, now: Duration) -> Bool {
 // Learns from the taps that can no longer be undone. `tap` and `undo` do this by themselves, so
 // it's only needed to catch up after a pause.
 pub fn Learner.settle(edit self, now: Duration) {
+  claim @history.keeps_standing(old @history, now, none)
   claim @learned_just_what_was_due(old self, now)
 
   @profile.learn(@history.settle(now), @settings.memory)

@@ -65,7 +65,9 @@ pub type History { pub readonly windows: Windows, next_id: Int = 0, pending: Lis
   }
 
   claim every each in @pending {
-    if each.fate is :corrected(redo) { redo.place.target.id != each.touch.place.target.id }
+    if each.fate is :corrected(redo) {
+      each.touch.could_be_meant_for(redo) and Int(redo.id) < @next_id
+    }
   }
 
   claim every pub method { @follows(old self) }
@@ -81,7 +83,15 @@ pub fn History.record(
   selected: Place?,
 ) -> TapId {
   claim @has_issued_just(result, old self)
-  claim if selected is some(place) { @holds(result, place.target.id, now) }
+  claim every was in old @pending {
+    if was.fate is :standing { @holds(was.touch) }
+  }
+
+  claim if selected is some(place) {
+    @holds(Touch { id: result, point, hand, at: now, place })
+  } else {
+    @has_no_trace_of(result)
+  }
 
   id = TapId(@next_id)
   @next_id += 1
@@ -95,6 +105,13 @@ pub fn History.record(
 // Pairs a new tap with the one that was undone last. So if someone deletes back to a mistake and
 // types on from there, each new letter meets the one that it replaces.
 fn History.redo(edit self, redo: Touch) {
+  proved require not redo.place.target.is_undo_key and @has_issued(redo.id)
+  proved require every each in @pending { Int(each.touch.id) < Int(redo.id) }
+
+  claim every was in old @pending {
+    if was.fate is :standing { @holds(was.touch) }
+  }
+
   at = last_undone(@pending) else return
   undone = @pending[at].touch
   if undone.is_corrected_by(redo) {
@@ -110,8 +127,13 @@ fn History.redo(edit self, redo: Touch) {
 
 // Of taps that were undone at one time, as by deleting a word, the earliest is redone first.
 fn last_undone(pending: [Pending]) -> Size? {
+  claim if result is some(index) { index < pending.size and pending[index].fate is :undone(_) }
+  claim (result is none) == pending.all(each => each.fate is not :undone(_))
+
   var found: Size? = none, latest = 0s
   for index, each in pending {
+    invariant if found is some(seen) { seen < index and pending[seen].fate is :undone(_) }
+
     if each.fate is :undone(at) and (found is none or at > latest) {
       found = index
       latest = at
@@ -127,6 +149,7 @@ fn History.forget_undone(edit self) { @pending.retain(each => each.fate is not :
 pub fn History.undo(edit self, id: TapId, now: Duration) -> Bool {
   claim result == (old self).is_standing(id)
   claim not @is_standing(id)
+  claim if result { @has_no_correction_by(id) }
 
   at = @pending.find_where(each => each.touch.id == id) else {
     // The next tap will replace one that's no longer held, and mustn't be paired with another.

@@ -9,13 +9,30 @@ pub spec fn History.has_issued_just(self, id: TapId, before: History) -> Bool {
   Int(id) == before.next_id and @next_id == before.next_id + 1
 }
 
-// Whether this tap is held, as one that selected this target at this time.
-pub spec fn History.holds(self, id: TapId, target: Str, at: Duration) -> Bool {
-  any each in @pending {
-    each.touch.id == id
-      and each.touch.place.target.id == target
-      and each.touch.at == at
-      and each.fate is :standing
+// Whether just this tap is held, down to its point, hand, time and target, and hasn't been undone.
+pub spec fn History.holds(self, touch: Touch) -> Bool {
+  any each in @pending { identical(each.touch, touch) and each.fate is :standing }
+}
+
+pub spec fn History.has_no_trace_of(self, id: TapId) -> Bool {
+  (every each in @pending { each.touch.id != id }) and @has_no_correction_by(id)
+}
+
+pub spec fn History.has_no_correction_by(self, id: TapId) -> Bool {
+  every each in @pending {
+    if each.fate is :corrected(redo) { redo.id != id }
+  }
+}
+
+// A tap that stood is never lost while it can still be undone, unless it's the one that's undone
+// now.
+pub spec fn History.keeps_standing(self, before: History, now: Duration, undone: TapId?) -> Bool {
+  every was in before.pending {
+    if was.fate is :standing
+        and now <= was.touch.at + before.windows.undo
+        and undone != was.touch.id {
+      @holds(was.touch)
+    }
   }
 }
 
@@ -57,6 +74,16 @@ pub spec fn History.has_dropped_what_was_due(self, before: History, now: Duratio
       }
     }
   }
+}
+
+// A tap can only be put down to another target if it was a near miss, and a later tap selected
+// that.
+spec fn Touch.could_be_meant_for(self, redo: Touch) -> Bool {
+  redo.place.target.id != @place.target.id
+    and not redo.place.target.is_undo_key
+    and redo.place.reach.contains(@point)
+    and not @place.center.contains(@point)
+    and Int(redo.id) > Int(@id)
 }
 
 // Time only goes one way for a tap. Once it's dropped it never comes back to teach again, and once
