@@ -61,6 +61,7 @@ pub type Learner { layout: Layout, settings: Settings, history: History, profile
   // Nothing that's learned or loaded can move a protected center, or enable a target.
   claim every pub method except [set_enabled] { identical(@layout, old @layout) }
   claim every pub method except [tap, undo, settle, load] { identical(@profile, old @profile) }
+  claim every pub method except [tap, undo, settle] { identical(@history, old @history) }
   claim every pub method { @history.follows(old @history) }
   claim every pub method { identical(@settings, old @settings) }
   claim @history.windows.undo == @settings.undo_window
@@ -173,7 +174,11 @@ pub fn Learner.save(self) -> Text { @profile.to_json() }
 
 // Replaces what has been learned with what `save` returned. That may come from another layout:
 // targets are matched by id, and those that this one lacks are kept for the next save.
-pub fn Learner.load(edit self, saved: Str) fails BadProfile { @profile = Profile.from_json(saved) }
+pub fn Learner.load(edit self, saved: Str) fails BadProfile {
+  claim if fails { identical(@profile, old @profile) }
+
+  @profile = Profile.from_json(saved)
+}
 
 spec fn is_likeliest(
   choice: Choice,
@@ -186,10 +191,13 @@ spec fn is_likeliest(
   favors_lowest_cost(choice, nearby, scoring.costs(profile, layout, nearby, point, hand), point)
 }
 
-// Each target has gained one tap for each held tap that was due to teach it, and those are no
+// Each target has learned from each held tap that was due to teach it, once, and those are no
 // longer held. A target with none due is exactly as it was.
 spec fn Learner.learned_just_what_was_due(self, before: Learner, now: Duration) -> Bool {
-  @history.has_dropped_what_was_due(before.history, now) and every key: Key {
-    @profile.has_gained(before.profile, key, before.history.due_for(key, now))
-  }
+  lessons = before.history.lessons_due(now)
+  @profile.has_averaged_in(before.profile, lessons, @settings.memory)
+    and @history.has_dropped_what_was_due(before.history, now)
+    and every key: Key {
+      @profile.has_gained(before.profile, key, before.history.due_for(key, now))
+    }
 }

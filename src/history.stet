@@ -3,7 +3,7 @@
 
 part history_rules
 
-import ./geometry { Point }
+import ./geometry { Point, Rect }
 import ./layout { Place, Target }
 import ./profile { Hand, Key, Lesson }
 
@@ -171,11 +171,13 @@ pub fn History.settle(edit self, now: Duration) -> List<Lesson> {
     result.count(lesson => lesson.key == key) == (old self).due_for(key, now)
   }
 
+  claim identical(result, (old self).lessons_due(now))
   claim @has_dropped_what_was_due(old self, now)
 
   windows = @windows
   var lessons = List<Lesson>()
   for at, each in @pending {
+    invariant identical(lessons, lessons_in(@pending[..at], windows.undo, now))
     invariant every key: Key {
       lessons.count(lesson => lesson.key == key)
         == count_due(@pending[..at], key, windows.undo, now)

@@ -56,6 +56,26 @@ spec fn Pending.is_due_to_teach(self, target: Str, window: Duration, now: Durati
   }
 }
 
+// A tap that's due teaches where it landed, from the middle of the target that it was meant for.
+spec fn Pending.lesson_due(self, window: Duration, now: Duration) -> Lesson? {
+  meant = if @fate is :corrected(redo) { redo.place.target } else { @touch.place.target }
+  if not @is_due_to_teach(meant.id, window, now) { return none }
+  Rect { x, y, width, height } = meant.bounds
+  Lesson {
+    key: Key { target: meant.id, hand: @touch.hand },
+    miss: Point { x: (@touch.point.x - x) / width - 0.5, y: (@touch.point.y - y) / height - 0.5 },
+    is_correction: @fate is :corrected(_),
+  }
+}
+
+pub spec fn History.lessons_due(self, now: Duration) -> [Lesson] {
+  lessons_in(@pending, @windows.undo, now)
+}
+
+spec fn lessons_in(pending: [Pending], window: Duration, now: Duration) -> [Lesson] {
+  pending.filter_map(each => each.lesson_due(window, now))
+}
+
 pub spec fn History.due_for(self, key: Key, now: Duration) -> Int {
   count_due(@pending, key, @windows.undo, now)
 }

@@ -38,7 +38,10 @@ pub fn Profile.learn(edit self, lessons: [Lesson], memory: Memory) {
     @has_gained(old self, key, lessons.count(lesson => lesson.key == key))
   }
 
+  claim @has_averaged_in(old self, lessons, memory)
+
   for at, next in lessons {
+    invariant @has_averaged_in(old self, lessons[..at], memory)
     invariant every key: Key {
       @has_gained(old self, key, lessons[..at].count(lesson => lesson.key == key))
     }
@@ -67,6 +70,38 @@ pub spec fn Profile.knows_nothing_of(self, hand: Hand) -> Bool {
 pub spec fn Profile.has_gained(self, before: Profile, key: Key, taps: Int) -> Bool {
   @evidence_for(key).taps == before.evidence_for(key).taps + taps
     and (taps > 0 or identical(@evidence_for(key), before.evidence_for(key)))
+}
+
+// Each target's numbers are its old ones with its own lessons averaged in, and no others.
+pub spec fn Profile.has_averaged_in(
+  self,
+  before: Profile,
+  lessons: [Lesson],
+  memory: Memory,
+) -> Bool {
+  every key: Key {
+    identical(
+      (@evidence_for(key).x, @evidence_for(key).y),
+      averaged(before.evidence_for(key), key, lessons, memory),
+    )
+  }
+}
+
+// The older taps fade just enough to leave room in the memory for each new one.
+spec fn averaged(
+  start: Evidence,
+  key: Key,
+  lessons: [Lesson],
+  memory: Memory,
+) -> (Moments, Moments) {
+  last = lessons.last() else return (start.x, start.y)
+  (x, y) = averaged(start, key, lessons[..lessons.size - 1], memory)
+  if last.key != key { return (x, y) }
+  room = F64(memory - 1)
+  (
+    x.capped(room).merged(Moments.of_one(last.miss.x)),
+    y.capped(room).merged(Moments.of_one(last.miss.y)),
+  )
 }
 
 pub data BadProfile { reason: Text }
