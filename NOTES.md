@@ -22,7 +22,8 @@
 
 ## Other rules that a user would notice
 - A tap after an undo is paired with the tap that was undone last. Of several undone at the same
-  time, the earliest goes first. A tap on an undo key, or one that selects nothing, is never paired.
+  time, the earliest goes first. A tap on an undo key, or one that selects nothing, is never taken
+  for a redo. A slip onto an undo key can itself be undone and corrected.
 - An undone tap is a correction if its redo selects another target, and it was within that target's
   reach and outside its own target's protected center. Other undone taps teach nothing.
 - If the redo is undone too, the tap that it corrected teaches nothing.

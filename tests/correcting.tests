@@ -1,4 +1,4 @@
-import aim { Learner, Settings, Target }
+import aim { Learner, Point, Settings, Target }
 import ./helpers { key, on_row, row, taught }
 
 // This lands on b, just past the edge of a.
@@ -47,6 +47,45 @@ test "a redo that's undone too corrects nothing" {
   _ = learner.undo(learner.tap(on_row(20.0), 2s).id, 5s)
   learner.settle(1h)
   expect taught(learner, "abcd") == [0, 0, 0, 0]
+}
+
+test "a correction is measured from the target that was meant, on both axes" {
+  var learner = Learner([key("bar", 0.0, 0.0, 200.0), key("below", 100.0, 40.0)])
+  _ = learner.undo(learner.tap(Point { x: 112.0, y: 44.0 }, 0s).id, 1s)
+  _ = learner.tap(Point { x: 100.0, y: 20.0 }, 2s)
+  learner.settle(1h)
+  offset = learner.habit("bar").offset
+  expect offset.x.is_near(12.0 / 6.0, 1e-12) and offset.y.is_near(24.0 / 6.0, 1e-12)
+}
+
+test "a slip onto the undo key can be corrected like any other" {
+  var learner = Learner([key("a", 0.0), Target { ..key("b", 40.0), is_undo_key: true }])
+  _ = learner.undo(learner.tap(on_row(slip), 0s).id, 1s)
+  _ = learner.tap(on_row(20.0), 2s)
+  learner.settle(1h)
+  expect taught(learner, "ab") == [2, 0]
+}
+
+test "an undo that's reported twice neither ends the pairing nor extends it" {
+  (redo_at, lessons) = each((4s, 2), (4s + 1us, 1))
+  var learner = Learner(row("ab"))
+  tap = learner.tap(on_row(slip), 0s)
+  expect learner.undo(tap.id, 1s)
+  expect not learner.undo(tap.id, 2s)
+  _ = learner.tap(on_row(20.0), redo_at)
+  learner.settle(1h)
+  expect taught(learner, "ab") == [lessons, 0]
+}
+
+test "a correction waits out its own undo window, even if its redo has an earlier timestamp" {
+  var learner = Learner(row("ab"))
+  _ = learner.undo(learner.tap(on_row(slip), 10s).id, 1s)
+  _ = learner.tap(on_row(20.0), 2s)
+  learner.settle(13s)
+  expect taught(learner, "ab") == [1, 0]
+
+  learner.settle(13s + 1us)
+  expect taught(learner, "ab") == [2, 0]
 }
 
 test "a correction teaches the hand that missed" {

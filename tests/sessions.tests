@@ -32,12 +32,13 @@ data ModelTap {
   redone_by: Size? = none,
 }
 
-fn middle_of(letter: Str) -> Int { 20 + 40 * (Int(letter[0]) - Int('a')) }
+fn middle_of(id: Str) -> Int {
+  if id == "undo" { 140 } else { 20 + 40 * (Int(id[0]) - Int('a')) }
+}
 
 fn was_meant_for(tap: ModelTap, letter: Str) -> Bool {
   selected = tap.selected else return false
   selected != letter
-    and selected != "undo"
     and (tap.x - middle_of(letter)).abs() <= 50
     and (tap.x - middle_of(selected)).abs() > 10
 }
@@ -85,7 +86,7 @@ fn Model.pupil(self, tap: ModelTap, now: Int) -> Text? {
 }
 
 fn expect_same_lessons(learner: Learner, model: Model, now: Int) {
-  for id in letters {
+  for id in ["a", "b", "c", "undo"] {
     for hand in Hand.all {
       teachers = model.taps.filter(tap => tap.hand == hand and model.pupil(tap, now) == id)
       habit = learner.habit(id, hand)
@@ -119,7 +120,6 @@ fn play(steps: [Step]) -> Learner {
       :undo(back) => {
         at = model.taps.size - 1 - Int(back % 3)
         if at < 0 or model.taps[at].undone_at is not none { continue }
-        if model.taps[at].selected == "undo" { continue }
         expect learner.undo(model.taps[at].id, 1ms * now) == model.undo(at, now)
       }
       :toggle_b => {
