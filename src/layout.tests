@@ -26,6 +26,24 @@ test "targets may overlap, but their centers may not even touch" {
   expect Layout([square("a", 0.0), square("b", 20.0)], 0.5, 0.75) fails :centers_overlap("a", "b")
 }
 
+test "centers may not touch on any side" {
+  (x, y) = each((20.0, 0.0), (-20.0, 0.0), (0.0, 20.0), (0.0, -20.0))
+  (scale, is_apart) = each((1.0, false), (1.01, true))
+  bounds = Rect { x: x * scale, y: y * scale, width: 40.0, height: 40.0 }
+  targets = [square("a", 0.0), Target { id: "b", bounds }]
+  if is_apart {
+    expect Layout(targets, 0.5, 0.75) succeeds
+  } else {
+    expect Layout(targets, 0.5, 0.75) fails :centers_overlap("a", "b")
+  }
+}
+
+test "settings are held to their ranges" {
+  expect Reach.of(each(0.0, 4.0)) is not none
+  expect Reach.of(each(-0.01, 4.01, F64.nan())) is none
+  expect Fraction.of(each(0.0, 1.0, F64.nan())) is none
+}
+
 test "bounds that can't be worked with are refused" {
   var target = square("a", 0.0)
   huge = each(F64.nan(), F64.infinity(), 1.001e9, -1.001e9, 2e9, -2e9)

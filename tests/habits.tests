@@ -27,6 +27,17 @@ test "a habit is in the layout's units on each axis, on a target that isn't squa
   expect is_at(learner.habit("bar").spread, (1250.0 + 900.0).sqrt(), (50.0 + 16.0).sqrt())
 }
 
+test "the default settings are the ones in the README" {
+  expect Settings {} == Settings {
+    protected_fraction: 0.5,
+    reach: 0.75,
+    close_ratio: 0.4,
+    undo_window: 3s,
+    redo_window: 3s,
+    memory: 100,
+  }
+}
+
 test "the memory setting says how soon a habit fades, on both axes" {
   // With a memory of 2, each new tap halves what's left of all the older ones.
   (memory, offset) = each((1, -8.0 / 5.0), (2, -4.0 * 2.0 / 6.0), (1000, 8.0 * 192.0 / 200.0))

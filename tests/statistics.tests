@@ -200,7 +200,12 @@ test "habits and choices are what the plain model says" (seed: u64) {
     }
   }
 
+  var restored = Learner(targets, settings)
+  restored.load(learner.save())
   for target in targets {
-    for hand in Hand.all { expect_same_habit(learner, model, target, hand) }
+    for hand in Hand.all {
+      expect_same_habit(learner, model, target, hand)
+      expect restored.habit(target.id, hand) == learner.habit(target.id, hand)
+    }
   }
 }
