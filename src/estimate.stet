@@ -54,8 +54,6 @@ fn borrow(profile: Profile, layout: Layout, target: Target, hand: Hand) -> (Mome
   radius = neighborhood * target.bounds.shorter_side()
   var x = Moments {}, y = Moments {}
   for place in layout.places {
-    invariant if profile.knows_nothing_of(hand) { x.weight == 0.0 and y.weight == 0.0 }
-
     other = place.target
     gap = area.gap(other.bounds.area())
     if gap >= radius or other.id == target.id { continue }

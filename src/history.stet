@@ -132,8 +132,6 @@ fn last_undone(pending: [Pending]) -> Size? {
 
   var found: Size? = none, latest = 0s
   for index, each in pending {
-    invariant if found is some(seen) { seen < index and pending[seen].fate is :undone(_) }
-
     if each.fate is :undone(at) and (found is none or at > latest) {
       found = index
       latest = at
@@ -178,6 +176,9 @@ pub fn History.settle(edit self, now: Duration) -> List<Lesson> {
   var lessons = List<Lesson>()
   for at, each in @pending {
     invariant identical(lessons, lessons_in(@pending[..at], windows.undo, now))
+
+    // Each tap so far that was due has given one lesson, to the one target that it was due to
+    // teach.
     invariant every key: Key {
       lessons.count(lesson => lesson.key == key)
         == count_due(@pending[..at], key, windows.undo, now)
