@@ -57,17 +57,30 @@ A tap takes about 4 µs among 36 targets, and 0.3 ms among 10,000. Checking a la
 demo/main.stet puts a simulated typist at a keyboard, and their typos fall from about 8% to under 1%. Build it with `stet build demo/main.stet -o tmp/demo`, and run `tmp/demo`.
 
 ## What's proved
-- A tap in an enabled target's protected center selects that target, whatever has been learned or loaded.
-- A disabled target is never returned, as the selection or as a runner-up. Nor is a target that the tap is out of reach of.
-- A tap is recorded for at most one target, at most once, and only after its undo window has passed.
-- A tap that's undone in time is never recorded for the target that it selected.
+These hold for every layout, setting and sequence of calls. They're about calls that return, since it isn't proved that none panics.
 
-The proofs take each target's center and reach as the package computes them. That those have the sizes in the table above is only tested.
+**Choosing**
+- A tap in an enabled target's protected center selects that target, whatever has been learned or loaded, and is never a close call.
+- A center lies inside its target and includes the target's midpoint. Centers and reaches have the sizes in the table above, give or take rounding.
+- A disabled target is never returned, as the selection or as a runner-up. Nor is a target that the tap is out of reach of.
+- Every enabled target within reach is returned exactly once, and the runners-up are in order of their `likelihood`.
+- A tap within reach of a target selects something, unless a disabled target is within reach too.
+- Outside the centers, a tap goes to the target in reach that scores best for that hand, and a tie goes to the earlier one. If that target is disabled, nothing is selected. The scores themselves are only tested.
+- Until something has been learned or loaded for a hand, its tap on a target goes to a target that it's drawn on. Outside the centers, that's the first one listed.
+
+**Learning**
+- A tap is recorded for at most one target, at most once, and only after its undo window has passed. One that selects nothing is never recorded.
+- A tap that isn't undone is recorded for the target that it selected, by the first `tap`, `undo` or `settle` after its window.
+- A tap that's undone in time is never recorded for the target that it selected. It can only be recorded for another if it was within that one's reach, and outside its own target's center.
+- What's recorded is the point that was reported, for the hand that was reported, under the `memory` that was set. The arithmetic that averages it in is only tested.
+- A `load` that fails changes nothing.
 
 ## What's only tested
-- Which undone taps count as corrections, and that each waits until its redo is accepted, by examples and against a plain model.
-- The offsets, spreads and likelihoods, the sharing among neighbors, the order of runners-up and the flag for close calls.
-- That a new learner goes by the drawn edges, and that learning helps simulated people. It hasn't been tried on recordings of real ones.
-- Saving and loading.
+- Which tap is paired with an undone one as its redo, and that a correction waits until that redo is accepted, by examples and against a plain model (tests/sessions.tests).
+- The offsets, spreads, scores and likelihoods, the sharing among neighbors and the flag for close calls, by examples and against a plain model on generated layouts and settings (tests/statistics.tests). That includes what `habit` returns.
+- That a new learner splits a gap between targets down its middle.
+- That learning helps simulated people. It hasn't been tried on recordings of real ones.
+- That a saved profile loads as it was, and that a damaged one is refused.
+- The limits on a target's position and size, and just when two centers count as touching.
 
 Layouts, settings and loaded profiles are checked at run time as they come in.
