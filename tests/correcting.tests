@@ -151,6 +151,16 @@ test "after deleting back to a tap that's too old, the next tap corrects nothing
   expect taught(learner, "abcd") == [1, 0, 0, 1]
 }
 
+test "a word that's deleted at once corrects nothing if its first letter is too old" {
+  var learner = Learner(row("ab"))
+  word = [(20.0, 0s), (48.0, 2s)].map(((x, at)) => learner.tap(on_row(x), at))
+  for tap in if each(true, false) { word } else { word.reversed() } { _ = learner.undo(tap.id, 4s) }
+  for x in [20.0, 60.0] { _ = learner.tap(on_row(x), 5s) }
+  learner.settle(1h)
+  expect learner.habit("a").corrections == 0
+  expect taught(learner, "ab") == [2, 1]
+}
+
 test "one correction is enough to move a boundary a little, as in the README" {
   var learner = Learner([key("reply", 0.0), key("delete", 40.0)])
   tap = learner.tap(on_row(41.0), 0s, :right)
