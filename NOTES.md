@@ -28,7 +28,8 @@
   reach and outside its own target's protected center. Other undone taps teach nothing.
 - If the redo is undone too, the tap that it corrected teaches nothing.
 - A redo that's neither a correction nor on the same target ends the pairing for all the taps that
-  have been undone so far. So does an undo of a tap that's too old, or that selected nothing.
+  have been undone so far. So does an undo of a tap that's too old, or that selected nothing, and
+  that also ends it for the taps that are undone at the same time, in whatever order.
 - An undo after the undo window doesn't take back what the tap taught.
 - Both windows include their last instant. Timestamps are used as given, even out of order.
 - A correction teaches the hand that missed. Hands share nothing, and `:unknown` is a third hand.

@@ -40,6 +40,7 @@ fn main() {
 - `now` is the time since any fixed moment, such as an input event's timestamp. The package reads no clock and no files.
 - `hand` is `:left`, `:right` or, if you leave it out, `:unknown`.
 - **Report every undo.** A miss that's left standing is taken to be what the person meant. If backspace or Undo is one of your targets, give it `is_undo_key: true`.
+- If one action undoes several taps, as deleting a word does, report them all with the same `now`, in any order. Otherwise the next tap is taken to replace the one that you reported last.
 - Nothing is selected if a tap is out of reach of every target, or was meant for a disabled one.
 - Keep a learner for each screen. When a layout moves or changes size, make a new learner and `load` the old one's `save()`.
 

@@ -58,7 +58,13 @@ pub data Windows { undo: Window, redo: Window }
 
 // `pending` is in the order that the taps were reported. Callers settle it before each event, so
 // that whatever is left in it is still inside its window.
-pub type History { pub readonly windows: Windows, next_id: Int = 0, pending: List<Pending> = [] }
+pub type History {
+  pub readonly windows: Windows,
+  next_id: Int = 0,
+  pending: List<Pending> = [],
+  // When a tap that wasn't held was last undone, unless a redo has come since.
+  pairing_ended_at: Duration? = none,
+}
   claim every each in @pending { Int(each.touch.id) < @next_id }
   claim every i, a in @pending {
     every j, b in @pending { i == j or a.touch.id != b.touch.id }
@@ -97,7 +103,11 @@ pub fn History.record(
   @next_id += 1
   place = selected else return id
   touch = Touch { id, point, hand, at: now, place }
-  if not place.target.is_undo_key { @redo(touch) }
+  if not place.target.is_undo_key {
+    @pairing_ended_at = none
+    @redo(touch)
+  }
+
   @pending.push(Pending { touch, fate: :standing })
   id
 }
@@ -152,6 +162,7 @@ pub fn History.undo(edit self, id: TapId, now: Duration) -> Bool {
   at = @pending.find_where(each => each.touch.id == id) else {
     // The next tap will replace one that's no longer held, and mustn't be paired with another.
     @forget_undone()
+    @pairing_ended_at = now
     return false
   }
 
@@ -160,6 +171,9 @@ pub fn History.undo(edit self, id: TapId, now: Duration) -> Bool {
 
   // If this tap was a redo, it no longer shows what the one before it was meant for.
   @pending.retain(each => not (each.fate is :corrected(redo) and redo.id == id))
+
+  // Undos at one time are one deletion, whichever of them is reported first.
+  if @pairing_ended_at == now { @forget_undone() }
   true
 }
 

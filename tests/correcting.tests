@@ -161,6 +161,15 @@ test "a word that's deleted at once corrects nothing if its first letter is too 
   expect taught(learner, "ab") == [2, 1]
 }
 
+test "a slip that's made after a late undo can be corrected, even at the same timestamp" {
+  var learner = Learner(row("ab"))
+  expect not learner.undo(learner.tap(on_row(60.0), 0s).id, 4s)
+  expect learner.undo(learner.tap(on_row(slip), 4s).id, 4s)
+  _ = learner.tap(on_row(20.0), 5s)
+  learner.settle(1h)
+  expect learner.habit("a").corrections == 1
+}
+
 test "one correction is enough to move a boundary a little, as in the README" {
   var learner = Learner([key("reply", 0.0), key("delete", 40.0)])
   tap = learner.tap(on_row(41.0), 0s, :right)

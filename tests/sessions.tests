@@ -43,7 +43,8 @@ fn was_meant_for(tap: ModelTap, letter: Str) -> Bool {
     and (tap.x - middle_of(selected)).abs() > 10
 }
 
-type Model { taps: List<ModelTap> = [] }
+// `late_undos` has the times of the undos since the last letter that came too late to count.
+type Model { taps: List<ModelTap> = [], late_undos: List<Int> = [] }
 
 fn Model.stop_pairing(edit self) {
   for edit tap in @taps { tap.awaits_redo = false }
@@ -55,6 +56,7 @@ fn Model.tap(edit self, take tap: ModelTap) {
 }
 
 fn Model.pair(edit self, letter: Str, now: Int) {
+  @late_undos.clear()
   waiting = List.filled_by(@taps.size, at => at).filter(at => {
     @taps[at].awaits_redo and @taps[at].undone_at is some(then) and now - then <= redo_ms
   })
@@ -71,11 +73,12 @@ fn Model.pair(edit self, letter: Str, now: Int) {
 fn Model.undo(edit self, at: Size, now: Int) -> Bool {
   if @taps[at].selected is none or now - @taps[at].at > undo_ms {
     @stop_pairing()
+    @late_undos.push(now)
     return false
   }
 
   @taps[at].undone_at = now
-  @taps[at].awaits_redo = true
+  @taps[at].awaits_redo = not @late_undos.has(now)
   true
 }
 
