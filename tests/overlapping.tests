@@ -1,7 +1,8 @@
 // Targets that are drawn over each other, with the topmost listed first.
 
-import aim { Learner, Point, Rect, Target }
-import ./helpers { selected_at }
+import aim { Learner, Point, Rect, Settings, Target }
+import random { Rng }
+import ./helpers { scattered, selected_at }
 
 // A row has scrolled partly under a toolbar, which hides it from 40 to 56.
 const toolbar = Target {
@@ -16,4 +17,42 @@ test "one well-aimed tap doesn't give the edge of a toolbar to the row that's un
   _ = learner.tap(Point { x: 200.0, y: each(28.0, 84.0) }, 0s)
   learner.settle(1h)
   expect selected_at(learner, Point { x: 200.0, y: 53.0 }) == "toolbar"
+}
+
+// A saved profile in which each target has a ten-thousandth of a tap, somewhere on it.
+fn faint_profile(targets: [Target], edit rng: Rng) -> Text {
+  entries = targets.map(target => {
+    axis = "\{\"weight\":1e-4,\"mean\":{rng.float() - 0.5},\"variance\":0}"
+    evidence = "\{\"taps\":1,\"corrections\":0,\"x\":{axis},\"y\":{axis}}"
+    "[\{\"target\":\"{target.id}\",\"hand\":\"unknown\"},{evidence}]"
+  })
+
+  "\{\"evidence\":[{entries.join(",")}]}"
+}
+
+test "faint evidence moves no drawn boundary far, in any layout" (seed: u64) {
+  set_time_limit(120s)
+  var rng = random.new(seed)
+  settings = Settings { protected_fraction: 0.1, reach: if rng.chance(0.5) { 0.0 } else { 0.75 } }
+  targets = scattered(edit rng, settings)
+  fresh = Learner(targets, settings)
+  var learner = Learner(targets, settings)
+  learner.load(faint_profile(targets, edit rng))
+  for target in targets {
+    Rect { x, y, width, height } = target.bounds
+    for _ in 0..20 {
+      point = Point {
+        x: x + off_the_edges(width, edit rng),
+        y: y + off_the_edges(height, edit rng),
+      }
+
+      expect selected_at(learner, point) == selected_at(fresh, point)
+    }
+  }
+}
+
+// A distance along a side. Scattered targets have their edges at multiples of 10, and this keeps
+// half a unit away from those.
+fn off_the_edges(length: F64, edit rng: Rng) -> F64 {
+  10.0 * (rng.float() * length / 10.0).floor() + 0.5 + 9.0 * rng.float()
 }
