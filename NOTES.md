@@ -39,8 +39,9 @@
 - How often a target is tapped doesn't make it likelier.
 - A protected center includes its edges, and a tap there is never a close call. Its likelihoods are
   still the learned ones, so a runner-up's may be the highest.
-- Targets may overlap, and a tie goes to the one listed first. Their protected centers may not touch,
-  even if one of them is disabled.
+- Targets may overlap, and the one listed first is on top, even if it's disabled. The boundary starts
+  at its edge, and moves as evidence builds up. Their protected centers may not touch, even if one of
+  them is disabled.
 - A position is within 1e9 of 0, and a side is from 1e-6 to 1e9. `reach` is at most 4. A tap at a NaN
   or an infinity selects nothing.
 - A loaded profile is matched by target id, and scales with each target's size. Ids that the layout

@@ -53,7 +53,7 @@ fn main() {
 | `redo_window` | 3s | How soon after an undo the next tap can be its correction |
 | `memory` | 100 | How many taps a target remembers for each hand before older ones fade |
 
-A tap takes about 4 µs among 36 targets, and 0.3 ms among 10,000. Checking a layout compares every pair of targets, which takes 0.1 s for 10,000.
+A tap takes about 4 µs among 36 targets, and 0.5 ms among 10,000. Checking a layout compares every pair of targets, which takes 0.2 s for 10,000.
 
 demo/main.stet puts a simulated typist at a keyboard, and their typos fall from about 8% to under 1%. Build it with `stet build demo/main.stet -o tmp/demo`, and run `tmp/demo`.
 

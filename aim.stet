@@ -67,7 +67,7 @@ pub type Learner { layout: Layout, settings: Settings, history: History, profile
   claim @history.windows.undo == @settings.undo_window
   claim @history.windows.redo == @settings.redo_window
 
-// A tie goes to the earlier target, so where targets overlap, list the topmost first.
+// Where targets overlap, list the topmost first.
 pub fn Learner.new(targets: [Target], settings: Settings = Settings {}) -> Learner
     fails LayoutError {
   claim succeeds == is_usable(targets, settings.protected_fraction)

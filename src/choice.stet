@@ -3,7 +3,7 @@
 part choice_rules
 
 import ./geometry { Point }
-import ./layout { Layout, Place, are_distinct }
+import ./layout { Layout, Place, are_distinct, is_on_top }
 
 // The likelihoods of all the targets within reach of a tap, enabled or not, add up to 1.
 pub data Candidate { id: Text, likelihood: F64 }

@@ -30,14 +30,14 @@ spec fn first_drawn_at(places: [Place], point: Point) -> Place? {
   places.filter(place => place.target.bounds.is_drawn_at(point)).first()
 }
 
-// If only the targets that a tap is on cost nothing, then going by cost is going by the drawing.
+// If only the top target under a tap costs nothing, then going by cost is going by the drawing.
 pub proof fn free_places_win(choice: Choice, layout: Layout, costs: [F64], point: Point) {
   spec nearby = layout.places.filter(place => place.reach.contains(point))
 
   require choice.honors_centers(layout.places, point)
   require favors_lowest_cost(choice, nearby, costs, point)
-  require every at, place in nearby {
-    if place.target.bounds.is_drawn_at(point) { costs[at] == 0.0 } else { costs[at] > 0.0 }
+  require every at, cost in costs {
+    if is_on_top(nearby, at, point) { cost == 0.0 } else { cost > 0.0 }
   }
 
   claim goes_by_drawing(choice, layout.places, point)

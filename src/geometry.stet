@@ -75,6 +75,26 @@ internal fn Area.overlaps(self, other: Area) -> Bool {
   @left <= other.right and other.left <= @right and @top <= other.bottom and other.top <= @bottom
 }
 
+// Whether they have more than an edge in common.
+internal fn Area.cuts_into(self, other: Area) -> Bool {
+  @left < other.right and other.left < @right and @top < other.bottom and other.top < @bottom
+}
+
+// What's left showing around a cover, in up to four strips.
+internal fn Area.without(self, cover: Area) -> List<Area> {
+  if not cover.cuts_into(self) { return [self] }
+
+  beside = Area { ..self, top: max(@top, cover.top), bottom: min(@bottom, cover.bottom) }
+  strips = [
+    Area { ..self, bottom: cover.top },
+    Area { ..self, top: cover.bottom },
+    Area { ..beside, right: cover.left },
+    Area { ..beside, left: cover.right },
+  ]
+
+  strips.filter(strip => strip.left < strip.right and strip.top < strip.bottom)
+}
+
 // This is 0 for a point inside.
 internal fn Area.distance_to(self, point: Point) -> F64 {
   @gap(Area { left: point.x, top: point.y, right: point.x, bottom: point.y })

@@ -25,8 +25,9 @@ LayoutError is Shown {
   }
 }
 
-// A tap in `center` always goes to this target, and one outside `reach` never does.
-pub data Place { target: Target, center: Area, reach: Area }
+// A tap in `center` always goes to this target, and one outside `reach` never does. `showing`
+// has the parts of it that no earlier target is drawn over.
+pub data Place { target: Target, center: Area, reach: Area, showing: List<Area> }
 
 pub type Fraction = F64 where 0.0 < it < 1.0
 pub type Reach = F64 where 0.0 <= it <= 4.0
@@ -43,6 +44,13 @@ pub spec fn are_distinct(places: [Place]) -> Bool {
       i == j or (a.target.id != b.target.id and not a.center.overlaps(b.center))
     }
   }
+}
+
+// Whether this is the first of the places that's drawn at a point.
+pub spec fn is_on_top(places: [Place], at: Int, point: Point) -> Bool {
+  0 <= at < places.size
+    and places[at].target.bounds.is_drawn_at(point)
+    and every earlier in 0..at { not places[earlier].target.bounds.is_drawn_at(point) }
 }
 
 pub fn Layout.new(targets: [Target], protected_fraction: Fraction, reach: Reach) -> Layout {
@@ -62,10 +70,21 @@ pub fn Layout.new(targets: [Target], protected_fraction: Fraction, reach: Reach)
       }
     }
 
-    places.push(Place { target, center, reach: target.bounds.with_margin(reach) })
+    showing = uncovered(target.bounds.area(), places)
+    places.push(Place { target, center, reach: target.bounds.with_margin(reach), showing })
   }
 
   Layout { places }
+}
+
+fn uncovered(area: Area, above: [Place]) -> List<Area> {
+  var parts: List<Area> = [area]
+  for place in above {
+    cover = place.target.bounds.area()
+    if cover.cuts_into(area) { parts = parts.flat_map(piece => piece.without(cover)) }
+  }
+
+  parts
 }
 
 pub spec fn is_usable(targets: [Target], fraction: F64) -> Bool {

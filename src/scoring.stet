@@ -3,7 +3,7 @@
 
 import ./estimate { Estimate, estimate }
 import ./geometry { Point, Rect }
-import ./layout { Layout, Place }
+import ./layout { Layout, Place, is_on_top }
 import ./profile { Hand, Profile }
 
 // What it costs to be a whole target away from a target's drawn edge. It matches how fast the
@@ -24,32 +24,59 @@ pub fn costs(
 ) -> List<F64> {
   claim result.size == nearby.size
   claim if profile.knows_nothing_of(hand) {
-    every at, place in nearby {
-      if place.target.bounds.is_drawn_at(point) { result[at] == 0.0 } else { result[at] > 0.0 }
+    every at, cost in result {
+      if is_on_top(nearby, at, point) { cost == 0.0 } else { cost > 0.0 }
     }
   }
 
   estimates = nearby.map(place => estimate(profile, layout, place.target, hand))
 
-  // All the targets share one unit and one trust, or their costs couldn't be compared.
-  unit = nearby.map(place => place.target.bounds.shorter_side()).min() else return []
+  // All the targets share one trust and one unit, or their costs couldn't be compared.
   trust = estimates.map(learned => learned.trust).max() else return []
+  drawn = drawn_costs(nearby, point)
+  if trust == 0.0 { return drawn }
   List.filled_by(nearby.size, at => {
-    bounds = nearby[at].target.bounds
-    drawn = drawn_cost(bounds, point, unit)
-    if trust == 0.0 { return drawn }
-    (1.0 - trust) * drawn + trust * bell_curve_cost(bounds, estimates[at], point)
+    learned = bell_curve_cost(nearby[at].target.bounds, estimates[at], point)
+    (1.0 - trust) * drawn[at] + trust * learned
   })
 }
 
-fn drawn_cost(bounds: Rect, point: Point, unit: F64) -> F64 {
-  claim if bounds.is_drawn_at(point) { result == 0.0 } else { result > 0.0 }
+fn drawn_costs(nearby: [Place], point: Point) -> List<F64> {
+  claim result.size == nearby.size
+  claim every at, cost in result {
+    if is_on_top(nearby, at, point) { cost == 0.0 } else { cost > 0.0 }
+  }
 
-  area = bounds.area()
-  if area.contains(point) { return 0.0 }
+  unit = nearby.map(place => place.target.bounds.shorter_side()).min() else return []
+  var drawn = nearby.map(place => cost_of_missing(place, point, unit))
+  if topmost(nearby, point) is some(top) { drawn[top] = 0.0 }
+  drawn
+}
+
+fn topmost(places: [Place], point: Point) -> Size? {
+  claim every at: Int { is_on_top(places, at, point) == (result == at) }
+
+  for at, place in places {
+    invariant every earlier in 0..at { not places[earlier].target.bounds.is_drawn_at(point) }
+
+    if place.target.bounds.area().contains(point) { return at }
+  }
+
+  none
+}
+
+// Only what shows of a target counts. Otherwise it would tie with one that's drawn over it, and the
+// faintest evidence would decide their whole overlap.
+fn cost_of_missing(place: Place, point: Point, unit: F64) -> F64 {
+  claim result > 0.0
+
+  // A target that's wholly hidden counts as a whole target farther away.
+  bounds = place.target.bounds
+  distance = place.showing.map(piece => piece.distance_to(point)).min()
+    else (bounds.area().distance_to(point) + bounds.shorter_side())
 
   // A tiny distance can round to 0, which would tie with the target that the tap is really on.
-  cost = edge_steepness * area.distance_to(point) / unit
+  cost = edge_steepness * distance / unit
   if cost > 0.0 { cost } else { F64.smallest_normal() }
 }
 

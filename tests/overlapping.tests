@@ -19,6 +19,31 @@ test "one well-aimed tap doesn't give the edge of a toolbar to the row that's un
   expect selected_at(learner, Point { x: 200.0, y: 53.0 }) == "toolbar"
 }
 
+test "a call on a target that hides another is close only near where the other shows" {
+  learner = Learner([toolbar, row])
+  expect learner.choose(Point { x: 200.0, y: 55.0 }).is_close
+  expect not learner.choose(Point { x: 200.0, y: 45.0 }).is_close
+}
+
+test "someone who keeps falling short of the row still moves its boundary under the toolbar" {
+  var learner = Learner([toolbar, row])
+  for _ in 0..20 {
+    for y in [14.0, 60.0] { _ = learner.tap(Point { x: 200.0, y }, 0s) }
+  }
+
+  learner.settle(1h)
+  expect selected_at(learner, Point { x: 200.0, y: 50.0 }) == "row"
+}
+
+test "a target that's wholly hidden keeps its center, and one tap gains it no more" {
+  hidden = Target { id: "hidden", bounds: Rect { x: 10.0, y: 8.0, width: 40.0, height: 40.0 } }
+  var learner = Learner([toolbar, hidden])
+  _ = learner.tap(Point { x: 200.0, y: 28.0 }, 0s)
+  learner.settle(1h)
+  expect selected_at(learner, Point { x: 40.0, y: 28.0 }) == "hidden"
+  expect selected_at(learner, Point { x: 41.0, y: 28.0 }) == "toolbar"
+}
+
 // A saved profile in which each target has a ten-thousandth of a tap, somewhere on it.
 fn faint_profile(targets: [Target], edit rng: Rng) -> Text {
   entries = targets.map(target => {

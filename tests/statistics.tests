@@ -99,6 +99,24 @@ fn is_within(rect: Rect, point: Point, sides: F64, margin: F64) -> Bool {
   Axis.all.all(axis => miss(rect, point, axis).abs() <= sides * length(rect, axis) / 2.0 + margin)
 }
 
+// How far a point is from what shows of a target. Scattered targets are made of squares of 10.
+fn Model.distance_to_showing(self, target: Target, point: Point) -> F64 {
+  above = @targets[..@targets.find(target) else panic("it's one of the targets")]
+  dot = Rect { x: point.x, y: point.y, width: 0.0, height: 0.0 }
+  Rect { x, y, width, height } = target.bounds
+  var distances = List<F64>()
+  for across in 0..width.to_int_clamped(0, 90) by 10 {
+    for down in 0..height.to_int_clamped(0, 90) by 10 {
+      square = Rect { x: x + F64(across), y: y + F64(down), width: 10.0, height: 10.0 }
+      middle = Point { x: square.x + 5.0, y: square.y + 5.0 }
+      if above.any(other => is_within(other.bounds, middle, 1.0, 0.0)) { continue }
+      distances.push(space_between(square, dot))
+    }
+  }
+
+  distances.min() else (space_between(target.bounds, dot) + shorter_side(target.bounds))
+}
+
 data Rated { target: Target, likelihood: F64, cost: F64 }
 
 // The targets within reach of a tap, with the likeliest first.
@@ -114,14 +132,13 @@ fn Model.rate(self, point: Point, hand: Hand) -> List<Rated> {
     trust = max(trust, (weight - 4.0) / weight)
   }
 
-  dot = Rect { x: point.x, y: point.y, width: 0.0, height: 0.0 }
   costs = nearby.map(target => {
     learned = Axis.all.sum(axis => {
       Curve { offset, spread, .. } = @curve(target, hand, axis)
       ((miss(target.bounds, point, axis) - offset) / spread).powi(2) / 2.0 + spread.ln()
     })
 
-    trust * learned + (1.0 - trust) * 16.0 * space_between(target.bounds, dot) / unit
+    trust * learned + (1.0 - trust) * 16.0 * @distance_to_showing(target, point) / unit
   })
 
   rated = List.filled_by(nearby.size, at => Rated {
