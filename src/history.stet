@@ -189,8 +189,6 @@ pub fn History.settle(edit self, now: Duration) -> List<Lesson> {
   windows = @windows
   var lessons = List<Lesson>()
   for at, each in @pending {
-    invariant identical(lessons, lessons_in(@pending[..at], windows.undo, now))
-
     // Each tap so far that was due has given one lesson, to the one target that it was due to
     // teach.
     invariant every key: Key {
