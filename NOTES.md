@@ -3,12 +3,26 @@
 ## Open questions
 - **Does a tap that was aimed at a disabled target go to its neighbor?** The spec only says that a
   disabled target is never returned. Here the tap selects nothing, since pressing a grayed-out Save
-  shouldn't trigger the Delete beside it. The enabled neighbors are still listed as runners-up.
+  shouldn't trigger the Delete beside it. The enabled neighbors are still listed as runners-up. But
+  boundaries are still learned, so if someone tends to miss Delete on that side, a tap on Save's edge
+  does select Delete. The alternative is to protect the whole of a disabled target.
 - **Does a tap far from every target select the likeliest one?** Here it selects nothing. The
-  `reach` setting says how far is too far.
+  `reach` setting says how far is too far. So a miss that's out of reach is never learned from,
+  however often it's corrected.
 - **How can a tap teach at most one target, if neighbors share evidence?** Here a tap is recorded
   for one target. Its neighbors consult that record when they estimate their own offset and spread,
-  but never add it to theirs or pass it on.
+  but never add it to theirs or pass it on. So a corrected tap also shifts the estimate of the target
+  that it wrongly selected.
+- **Should a target that's under another be selectable there?** Here its protected center always is,
+  and learning can give it more of the overlap. After 100 taps in its very middle, a floating button
+  had lost 16% of its area to the row under it. The alternative is that the top target always wins,
+  which would break the spec's rule for a hidden center.
+- **Should held taps survive a change of layout?** Here a new layout takes a new learner, which loses
+  the taps that can still be undone. A list that scrolls just after each tap learns nothing. The new
+  learner also gives out the same tap ids again, so an old id can undo the wrong tap. The alternative
+  is a call that changes a learner's layout.
+- **Should a saved profile that lacks a number be refused?** Here the number counts as 0, as it should
+  if a JSON tool left out the zeros. Refusing it would take a new version of the format.
 
 ## Rules that must always hold
 1. A tap in an enabled target's protected center selects that target, whatever has been learned.

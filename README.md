@@ -42,7 +42,8 @@ fn main() {
 - **Report every undo.** A miss that's left standing is taken to be what the person meant. If backspace or Undo is one of your targets, give it `is_undo_key: true`.
 - If one action undoes several taps, as deleting a word does, report them all with the same `now`, in any order. Otherwise the next tap is taken to replace the one that you reported last.
 - Nothing is selected if a tap is out of reach of every target, or was meant for a disabled one.
-- Keep a learner for each screen. When a layout moves or changes size, make a new learner and `load` the old one's `save()`.
+- Keep a learner for each screen. When a layout moves or changes size, make a new learner and `load` the old one's `save()`. Taps that can still be undone aren't carried over, and a tap's `id` mustn't be given to another learner.
+- Where targets overlap, list the topmost first. Leave out a target whose center is covered, since a tap there would still select it.
 
 | Setting | Default | Meaning |
 |-|-|-|
@@ -67,21 +68,21 @@ These hold for every layout, setting and sequence of calls. They're about calls 
 - Every enabled target within reach is returned exactly once, and the runners-up are in order of their `likelihood`.
 - A tap within reach of a target selects something, unless a disabled target is within reach too.
 - Outside the centers, a tap goes to the target in reach that scores best for that hand, and a tie goes to the earlier one. If that target is disabled, nothing is selected. The scores themselves are only tested.
-- Until something has been learned or loaded for a hand, its tap on a target goes to a target that it's drawn on. Outside the centers, that's the first one listed.
+- Until something has been learned or loaded for a hand, its tap on a target goes to a target that it's drawn on, or to nothing if that one is disabled. Outside the centers, it's the first one listed.
 
 **Learning**
-- A tap is recorded for at most one target, at most once, and only after its undo window has passed. One that selects nothing is never recorded.
+- A tap is recorded for at most one target, at most once, and only after its undo window has passed. One that selects nothing is never recorded. Neighbors consult that record, so the tap affects their offsets and spreads too.
 - A tap that isn't undone is recorded for the target that it selected, by the first `tap`, `undo` or `settle` after its window.
-- A tap that's undone in time is never recorded for the target that it selected. It can only be recorded for another if it was within that one's reach, and outside its own target's center.
+- A tap that's undone in time is never recorded for the target that it selected. It can only be recorded for another if it was within that one's reach, and outside its own target's center. An undo is in time if it returns true, which it can't once any call's `now` has passed the tap's window.
 - What's recorded is the point that was reported, for the hand that was reported, under the `memory` that was set. The arithmetic that averages it in is only tested.
 - A `load` that fails changes nothing.
 
 ## What's only tested
-- Which tap is paired with an undone one as its redo, and that a correction waits until that redo is accepted, by examples and against a plain model (tests/sessions.tests).
+- Which tap is paired with an undone one as its redo, and that a correction waits until that redo is accepted, by examples and against a plain model (tests/sessions.tests). Generated words are also deleted and retyped (tests/retyping.tests).
 - The offsets, spreads, scores and likelihoods, the sharing among neighbors and the flag for close calls, by examples and against a plain model on generated layouts and settings (tests/statistics.tests). That includes what `habit` returns.
-- That a new learner splits a gap between targets down its middle.
+- That a new learner splits a gap between targets down its middle, and that faint evidence moves no boundary far, even where targets overlap.
 - That learning helps simulated people. It hasn't been tried on recordings of real ones.
-- That a saved profile loads as it was, and that a damaged one is refused.
+- That a saved profile loads as it was, and that one that's cut short or has impossible numbers is refused. There's no checksum, so other damage isn't noticed, and a missing number counts as 0.
 - The limits on a target's position and size, and just when two centers count as touching.
 
 Layouts, settings and loaded profiles are checked at run time as they come in.
