@@ -20,18 +20,25 @@ fn main() {
   _ = learner.undo(tap.id, 1s)
   _ = learner.tap(Point { x: 35.0, y: 20.0 }, 2s, :right)
 
-  // Once the second try can't be undone, both taps teach Reply.
-  later = learner.tap(slip, 10s, :right)
+  // The screen scrolls, and both targets move down.
+  learner.set_layout([
+    Target { id: "reply", bounds: Rect { x: 0.0, y: 100.0, width: 40.0, height: 40.0 } },
+    Target { id: "delete", bounds: Rect { x: 40.0, y: 100.0, width: 40.0, height: 40.0 } },
+  ])
+
+  // Once the second try can't be undone, both taps teach Reply, so the same slip now selects it.
+  later = learner.tap(Point { x: 41.0, y: 120.0 }, 10s, :right)
   Console.print(later.choice.selected?.id else "nothing")  // reply
 }
 ```
 
 | Call | What it does |
 |-|-|
-| `Learner(targets, settings)` | Starts learning one person's aim at one layout. It fails if ids repeat, bounds are out of range or two protected centers overlap. |
+| `Learner(targets, settings)` | Starts learning one person's aim at a layout. It fails if ids repeat, bounds are out of range or two protected centers overlap. |
 | `tap(point, now, hand)` | Reports a tap. Returns its `id` and a `choice`, which has the `selected` target, the `runners_up` and `is_close`. Each target comes with a `likelihood`. |
 | `undo(id, now)` | Reports that a tap was undone, and returns whether that was in time. |
 | `choose(point, hand)` | Says what a tap would select, without learning from it. |
+| `set_layout(targets)` | Replaces the targets, which are enabled as the list says. It fails as `Learner` does, and then changes nothing. |
 | `set_enabled(id, is_enabled)` | Enables or disables a target. |
 | `settle(now)` | Learns from the taps that can no longer be undone. `tap` and `undo` do this too. |
 | `habit(id, hand)` | Returns a target's learned `offset` and `spread`, and how many `taps` and `corrections` taught it. |
@@ -42,7 +49,8 @@ fn main() {
 - **Report every undo.** A miss that's left standing is taken to be what the person meant. If backspace or Undo is one of your targets, give it `is_undo_key: true`.
 - If one action undoes several taps, as deleting a word does, report them all with the same `now`, in any order. Otherwise the next tap is taken to replace the one that you reported last.
 - Nothing is selected if a tap is out of reach of every target, or was meant for a disabled one.
-- Keep a learner for each screen. When a layout moves or changes size, make a new learner and `load` the old one's `save()`. Taps that can still be undone aren't carried over, and a tap's `id` mustn't be given to another learner.
+- Keep one learner for each person, and call `set_layout` when targets move, change size, come or go. It keeps all that has been learned, even for ids that the list lacks, and earlier taps can still be undone. A tap teaches where it landed on its target as that was at the time.
+- Targets are the same if their ids are, so give different targets different ids, even on different screens. A tap's `id` only means something to the learner that gave it out.
 - Where targets overlap, list the topmost first. Leave out a target whose center is covered, since a tap there would still select it.
 
 | Setting | Default | Meaning |

@@ -55,11 +55,11 @@ pub data Habit {
   corrections: Int,
 }
 
-// One person's aim at one layout. Each `now` that it's given is the time since any fixed moment,
-// such as an input event's timestamp.
+// One person's aim at a layout, which may change. Each `now` that it's given is the time since any
+// fixed moment, such as an input event's timestamp.
 pub type Learner { layout: Layout, settings: Settings, history: History, profile: Profile }
   // Nothing that's learned or loaded can move a protected center, or enable a target.
-  claim every pub method except [set_enabled] { identical(@layout, old @layout) }
+  claim every pub method except [set_layout, set_enabled] { identical(@layout, old @layout) }
   claim every pub method except [tap, undo, settle, load] { identical(@profile, old @profile) }
   claim every pub method except [tap, undo, settle] { identical(@history, old @history) }
   claim every pub method { @history.follows(old @history) }
@@ -83,6 +83,19 @@ pub fn Learner.new(targets: [Target], settings: Settings = Settings {}) -> Learn
   layout = Layout(targets, settings.protected_fraction, settings.reach)
   history = History(Windows { undo: settings.undo_window, redo: settings.redo_window })
   Learner { layout, settings, history, profile: Profile() }
+}
+
+// Replaces the targets, as when the screen scrolls or another one opens. Targets are the same if
+// their ids are. All that has been learned stays, and so do the taps that can still be undone.
+pub fn Learner.set_layout(edit self, targets: [Target]) fails LayoutError {
+  claim succeeds == is_usable(targets, @settings.protected_fraction)
+  claim if succeeds {
+    @layout.is_made_of(targets, @settings.protected_fraction, @settings.reach)
+  }
+
+  claim if fails { identical(self, old self) }
+
+  @layout = Layout(targets, @settings.protected_fraction, @settings.reach)
 }
 
 pub fn Learner.set_enabled(edit self, id: Str, is_enabled: Bool) fails UnknownTarget {

@@ -92,3 +92,31 @@ test "a sloppy typist who corrects nothing doesn't send the boundaries drifting"
   result = misses(person, keyboard())
   expect result.after < result.before * 1.1
 }
+
+// Ten touching rows, which have scrolled up by this much.
+fn scrolled_list(scroll: F64) -> List<Target> {
+  List.filled_by(10, at => {
+    bounds = Rect { x: 0.0, y: 44.0 * F64(at) - scroll, width: 360.0, height: 44.0 }
+    Target { id: "row {at}", bounds }
+  })
+}
+
+// The rows as they're drawn would miss about 11%.
+test "someone who lands low on a list that scrolls after each tap comes to miss under 3%" {
+  set_time_limit(120s)
+  var rng = random.new(each(0..5)), rows = scrolled_list(0.0), learner = Learner(rows), wrong = 0
+  for number in 1..=1000 {
+    wanted = rows[rng.between(1, 8)]
+    point = Point {
+      x: 20.0 + 320.0 * rng.float(),
+      y: wanted.bounds.y + 22.0 + 12.0 + 8.0 * rng.normal(),
+    }
+
+    tap = learner.tap(point, 4s * number, :right)
+    if number > 500 and tap.choice.selected?.id != wanted.id { wrong += 1 }
+    rows = scrolled_list(40.0 * rng.float())
+    learner.set_layout(rows)
+  }
+
+  expect F64(wrong) / 500.0 < 0.03
+}

@@ -176,5 +176,10 @@ test "one correction is enough to move a boundary a little, as in the README" {
   expect tap.choice.selected?.id == "delete"
   _ = learner.undo(tap.id, 1s)
   _ = learner.tap(on_row(35.0), 2s, :right)
-  expect learner.tap(on_row(41.0), 10s, :right).choice.selected?.id == "reply"
+  y = each(0.0, 100.0)
+  if y != 0.0 {
+    learner.set_layout([key("reply", 0.0, y), key("delete", 40.0, y)])
+  }
+
+  expect learner.tap(Point { x: 41.0, y: y + 20.0 }, 10s, :right).choice.selected?.id == "reply"
 }
