@@ -6,7 +6,7 @@ import ./src/choice { decide, favors_lowest_cost, free_places_win, goes_by_drawi
 import ./src/estimate { estimate }
 import ./src/geometry
 import ./src/history { History, Touch, Windows }
-import ./src/layout { Layout, is_usable }
+import ./src/layout { Layout, Place, is_usable }
 import ./src/profile { Key, Profile }
 import ./src/scoring
 
@@ -110,7 +110,16 @@ pub fn Learner.choose(self, point: Point, hand: Hand = :unknown) -> Choice {
   claim is_likeliest(result, @profile, @layout, point, hand)
   claim if @profile.knows_nothing_of(hand) { goes_by_drawing(result, @layout.places, point) }
 
-  nearby = @layout.near(point)
+  @choose_among(@layout.near(point), point, hand)
+}
+
+fn Learner.choose_among(self, nearby: [Place], point: Point, hand: Hand) -> Choice {
+  proved require identical(nearby, @layout.near(point))
+
+  claim is_safe(result, @layout, point)
+  claim is_likeliest(result, @profile, @layout, point, hand)
+  claim if @profile.knows_nothing_of(hand) { goes_by_drawing(result, @layout.places, point) }
+
   costs = scoring.costs(@profile, @layout, nearby, point, hand)
   decided = decide(nearby, costs, point, @settings.close_ratio)
   prove if @profile.knows_nothing_of(hand) { goes_by_drawing(decided, @layout.places, point) } by {
@@ -127,8 +136,14 @@ pub fn Learner.tap(edit self, point: Point, now: Duration, hand: Hand = :unknown
   claim if @profile.knows_nothing_of(hand) { goes_by_drawing(result.choice, @layout.places, point) }
   claim if result.choice.selected is some(selected) {
     any place in @layout.places {
-      place.target.id == selected.id
-        and @history.holds(Touch { id: result.id, point, hand, at: now, place })
+      place.target.id == selected.id and @history.holds(Touch {
+        id: result.id,
+        point,
+        hand,
+        at: now,
+        place,
+        nearby: @layout.near(point),
+      })
     }
   } else {
     @history.has_no_trace_of(result.id)
@@ -139,12 +154,13 @@ pub fn Learner.tap(edit self, point: Point, now: Duration, hand: Hand = :unknown
   claim @learned_just_what_was_due(old self, now)
 
   @settle(now)
-  choice = @choose(point, hand)
+  nearby = @layout.near(point)
+  choice = @choose_among(nearby, point, hand)
   place = choice.selected.map(selected => {
     @layout.place(selected.id) else panic("a selected target is in the layout")
   })
 
-  Tap { id: @history.record(point, hand, now, place), choice }
+  Tap { id: @history.record(point, hand, now, place, nearby), choice }
 }
 
 // Reports that a tap was undone. Returns false if that's too late to affect what's learned, or if

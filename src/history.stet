@@ -12,8 +12,16 @@ pub type TapId = distinct Int
 
 pub type Window = Duration where it >= 0s
 
-// A tap that selected `place`.
-pub data Touch { id: TapId, point: Point, hand: Hand, at: Duration, place: Place }
+// A tap that selected `place`. `nearby` has all the places that had it in their reach. They're kept
+// as they were at the time, since the layout may change before the tap is judged.
+pub data Touch {
+  id: TapId,
+  point: Point,
+  hand: Hand,
+  at: Duration,
+  place: Place,
+  nearby: List<Place>,
+}
 
 fn Touch.lesson_for(self, target: Target) -> Lesson {
   Lesson {
@@ -23,16 +31,16 @@ fn Touch.lesson_for(self, target: Target) -> Lesson {
   }
 }
 
-// Whether this tap, which was undone, was a miss at the target that the redo selected. Otherwise
-// the person changed their mind, as they did if this one was squarely on its own target or nowhere
-// near the other.
-fn Touch.is_corrected_by(self, redo: Touch) -> Bool {
-  redo.place.target.id != @place.target.id
-    and redo.place.reach.contains(@point)
-    and not @place.center.contains(@point)
+// If this tap, which was undone, was a miss at the target that the redo selected, returns that
+// target as it was then. Otherwise the person changed their mind, as they did if this one was
+// squarely on its own target, or the other was nowhere near it.
+fn Touch.missed_target(self, redo: Touch) -> Target? {
+  if redo.place.target.id == @place.target.id or @place.center.contains(@point) { return none }
+  @nearby.first_where(place => place.target.id == redo.place.target.id)?.target
 }
 
-type Fate = standing | undone(at: Duration) | corrected(redo: Touch)
+// `missed` is the redo's target, as it was at the time of the miss.
+type Fate = standing | undone(at: Duration) | corrected(redo: Touch, missed: Target)
 
 data Pending { touch: Touch, fate: Fate }
 
@@ -42,7 +50,7 @@ fn Pending.is_final(self, windows: Windows, now: Duration) -> Bool {
   match @fate {
     :standing => now > @touch.at + windows.undo
     :undone(at) => now > at + windows.redo
-    :corrected(redo) => now > max(@touch.at, redo.at) + windows.undo
+    :corrected(redo, _) => now > max(@touch.at, redo.at) + windows.undo
   }
 }
 
@@ -50,7 +58,7 @@ fn Pending.lesson(self) -> Lesson? {
   match @fate {
     :standing => @touch.lesson_for(@touch.place.target)
     :undone(_) => none
-    :corrected(redo) => @touch.lesson_for(redo.place.target)
+    :corrected(_, missed) => @touch.lesson_for(missed)
   }
 }
 
@@ -71,8 +79,8 @@ pub type History {
   }
 
   claim every each in @pending {
-    if each.fate is :corrected(redo) {
-      each.touch.could_be_meant_for(redo) and Int(redo.id) < @next_id
+    if each.fate is :corrected(redo, missed) {
+      each.touch.could_be_meant_for(redo, missed) and Int(redo.id) < @next_id
     }
   }
 
@@ -87,6 +95,7 @@ pub fn History.record(
   hand: Hand,
   now: Duration,
   selected: Place?,
+  take nearby: List<Place>,
 ) -> TapId {
   claim @has_issued_just(result, old self)
   claim every was in old @pending {
@@ -94,7 +103,7 @@ pub fn History.record(
   }
 
   claim if selected is some(place) {
-    @holds(Touch { id: result, point, hand, at: now, place })
+    @holds(Touch { id: result, point, hand, at: now, place, nearby })
   } else {
     @has_no_trace_of(result)
   }
@@ -102,7 +111,7 @@ pub fn History.record(
   id = TapId(@next_id)
   @next_id += 1
   place = selected else return id
-  touch = Touch { id, point, hand, at: now, place }
+  touch = Touch { id, point, hand, at: now, place, nearby }
   if not place.target.is_undo_key {
     @pairing_ended_at = none
     @redo(touch)
@@ -124,8 +133,8 @@ fn History.redo(edit self, redo: Touch) {
 
   at = last_undone(@pending) else return
   undone = @pending[at].touch
-  if undone.is_corrected_by(redo) {
-    @pending[at].fate = :corrected(redo)
+  if undone.missed_target(redo) is some(missed) {
+    @pending[at].fate = :corrected(redo, missed)
   } else if undone.place.target.id == redo.place.target.id {
     // It was only in the way. The redo will teach its target, and once is enough.
     _ = @pending.remove(at)
@@ -170,7 +179,7 @@ pub fn History.undo(edit self, id: TapId, now: Duration) -> Bool {
   @pending[at].fate = :undone(now)
 
   // If this tap was a redo, it no longer shows what the one before it was meant for.
-  @pending.retain(each => not (each.fate is :corrected(redo) and redo.id == id))
+  @pending.retain(each => not (each.fate is :corrected(redo, _) and redo.id == id))
 
   // Undos at one time are one deletion, whichever of them is reported first.
   if @pairing_ended_at == now { @forget_undone() }

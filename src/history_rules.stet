@@ -9,7 +9,7 @@ pub spec fn History.has_issued_just(self, id: TapId, before: History) -> Bool {
   Int(id) == before.next_id and @next_id == before.next_id + 1
 }
 
-// Whether just this tap is held, down to its point, hand, time and target, and hasn't been undone.
+// Whether just this tap is held, down to its point, hand, time and places, and hasn't been undone.
 pub spec fn History.holds(self, touch: Touch) -> Bool {
   any each in @pending { identical(each.touch, touch) and each.fate is :standing }
 }
@@ -20,7 +20,7 @@ pub spec fn History.has_no_trace_of(self, id: TapId) -> Bool {
 
 pub spec fn History.has_no_correction_by(self, id: TapId) -> Bool {
   every each in @pending {
-    if each.fate is :corrected(redo) { redo.id != id }
+    if each.fate is :corrected(redo, _) { redo.id != id }
   }
 }
 
@@ -52,19 +52,20 @@ spec fn Pending.is_due_to_teach(self, target: Str, window: Duration, now: Durati
   now > @touch.at + window and match @fate {
     :standing => target == @touch.place.target.id
     :undone(_) => false
-    :corrected(redo) => target == redo.place.target.id and now > redo.at + window
+    :corrected(redo, _) => target == redo.place.target.id and now > redo.at + window
   }
 }
 
-// A tap that's due teaches where it landed, from the middle of the target that it was meant for.
+// A tap that's due teaches where it landed, from the middle of the target that it was meant for,
+// as that was at the time of the tap.
 spec fn Pending.lesson_due(self, window: Duration, now: Duration) -> Lesson? {
-  meant = if @fate is :corrected(redo) { redo.place.target } else { @touch.place.target }
+  meant = if @fate is :corrected(_, missed) { missed } else { @touch.place.target }
   if not @is_due_to_teach(meant.id, window, now) { return none }
   Rect { x, y, width, height } = meant.bounds
   Lesson {
     key: Key { target: meant.id, hand: @touch.hand },
     miss: Point { x: (@touch.point.x - x) / width - 0.5, y: (@touch.point.y - y) / height - 0.5 },
-    is_correction: @fate is :corrected(_),
+    is_correction: @fate is :corrected(_, _),
   }
 }
 
@@ -96,18 +97,21 @@ pub spec fn History.has_dropped_what_was_due(self, before: History, now: Duratio
   }
 }
 
-// A tap can only be put down to another target if it was a near miss, and a later tap selected
-// that.
-spec fn Touch.could_be_meant_for(self, redo: Touch) -> Bool {
+// A tap can only be put down to another target if it was a near miss as the layout then stood, and
+// a later tap selected that.
+spec fn Touch.could_be_meant_for(self, redo: Touch, missed: Target) -> Bool {
   redo.place.target.id != @place.target.id
     and not redo.place.target.is_undo_key
-    and redo.place.reach.contains(@point)
+    and missed.id == redo.place.target.id
+    and (any place in @nearby {
+      identical(place.target, missed) and place.reach.contains(@point)
+    })
     and not @place.center.contains(@point)
     and Int(redo.id) > Int(@id)
 }
 
 // Time only goes one way for a tap. Once it's dropped it never comes back to teach again, and once
-// it's undone it never stands again. Nor do its place, time or window change.
+// it's undone it never stands again. Nor do its places, time or window change.
 pub spec fn History.follows(self, before: History) -> Bool {
   @windows == before.windows and @next_id >= before.next_id and every each in @pending {
     not before.has_issued(each.touch.id) or any was in before.pending {
