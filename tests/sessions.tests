@@ -2,14 +2,48 @@
 
 import aim { Hand, Learner, Settings, TapId, Target }
 import random
-import ./helpers { key, on_row, row }
+import ./helpers { key, on_row }
 
 const letters = ["a", "b", "c"]
 const undo_ms = 3000
 const redo_ms = 2000
 
-// The letters cover 0 to 120, with the undo key after them.
-type Spot = Int where -40 <= it <= 200
+// Each screen is a row of keys that are 40 high, and lies between 0 and 190.
+type Screen = usual | scrolled | shuffled | wide_b | undo_only
+data ModelKey { id: Text, middle: Int, width: Int = 40 }
+
+fn keys_on(screen: Screen) -> List<ModelKey> {
+  middles: List<(Text, Int)> = match screen {
+    :usual => [("a", 20), ("b", 60), ("c", 100), ("undo", 140)]
+    :scrolled => [("a", 50), ("b", 90), ("c", 130), ("undo", 170)]
+    :shuffled => [("c", 20), ("a", 60), ("undo", 100), ("b", 140)]
+    :wide_b => [("a", 20), ("b", 80), ("undo", 140)]
+    :undo_only => [("undo", 20)]
+  }
+
+  middles.map(((id, middle)) => {
+    ModelKey { id, middle, width: if screen is :wide_b and id == "b" { 80 } else { 40 } }
+  })
+}
+
+fn targets_on(screen: Screen) -> List<Target> {
+  keys_on(screen).map(drawn => {
+    target = key(drawn.id, F64(drawn.middle - drawn.width / 2), width: F64(drawn.width))
+    Target { ..target, is_undo_key: drawn.id == "undo" }
+  })
+}
+
+fn Screen.find(self, id: Str) -> ModelKey? { keys_on(self).first_where(drawn => drawn.id == id) }
+
+fn Screen.reaches(self, id: Str, x: Int) -> Bool {
+  @find(id) is some(drawn) and (x - drawn.middle).abs() <= drawn.width / 2 + 30
+}
+
+fn Screen.protects(self, id: Str, x: Int) -> Bool {
+  @find(id) is some(drawn) and (x - drawn.middle).abs() <= drawn.width / 4
+}
+
+type Spot = Int where -40 <= it <= 230
 
 table Pause | ms: Int {
   instant   | 0
@@ -18,7 +52,7 @@ table Pause | ms: Int {
 }
 
 // `undo` counts back from the latest tap.
-type Action = tap(Spot, Hand) | undo(u8) | toggle_b
+type Action = tap(Spot, Hand) | undo(u8) | toggle_b | show(Screen)
 data Step { pause: Pause, action: Action }
 
 data ModelTap {
@@ -26,21 +60,24 @@ data ModelTap {
   x: Int,
   hand: Hand,
   at: Int,
+  screen: Screen,
   selected: Text?,
   undone_at: Int? = none,
   awaits_redo: Bool = false,
   redone_by: Size? = none,
 }
 
-fn middle_of(id: Str) -> Int {
-  if id == "undo" { 140 } else { 20 + 40 * (Int(id[0]) - Int('a')) }
-}
-
 fn was_meant_for(tap: ModelTap, letter: Str) -> Bool {
   selected = tap.selected else return false
   selected != letter
-    and (tap.x - middle_of(letter)).abs() <= 50
-    and (tap.x - middle_of(selected)).abs() > 10
+    and tap.screen.reaches(letter, tap.x)
+    and not tap.screen.protects(selected, tap.x)
+}
+
+// Where a tap landed from the middle of a key, as a fraction of the width that the key had then.
+fn miss_from(tap: ModelTap, id: Str) -> F64 {
+  drawn = tap.screen.find(id) else panic("a tap only teaches a key that was on its screen")
+  F64(tap.x - drawn.middle) / F64(drawn.width)
 }
 
 // `late_undos` has the times of the undos since the last letter that came too late to count.
@@ -89,36 +126,48 @@ fn Model.pupil(self, tap: ModelTap, now: Int) -> Text? {
 }
 
 fn expect_same_lessons(learner: Learner, model: Model, now: Int) {
+  var alone = copy learner
   for id in ["a", "b", "c", "undo"] {
+    // With no neighbors, a key's offset is the mean of its own taps and of four true ones.
+    alone.set_layout([key(id, 0.0)])
     for hand in Hand.all {
       teachers = model.taps.filter(tap => tap.hand == hand and model.pupil(tap, now) == id)
-      habit = learner.habit(id, hand)
+      habit = alone.habit(id, hand)
       expect habit.taps == teachers.size
       expect habit.corrections == teachers.count(tap => tap.selected != id)
+      offset = 40.0 * teachers.sum(tap => miss_from(tap, id)) / F64(teachers.size + 4)
+      expect (habit.offset.x - offset).abs() < 1e-9
     }
   }
 }
 
 fn play(steps: [Step]) -> Learner {
-  targets = row("abc") + [Target { ..key("undo", 120.0), is_undo_key: true }]
-  settings = Settings { undo_window: 1ms * undo_ms, redo_window: 1ms * redo_ms }
-  var learner = Learner(targets, settings), model = Model {}, now = 0, is_b_enabled = true
+  // Nothing fades in this model. The one in statistics.tests covers that.
+  settings = Settings {
+    undo_window: 1ms * undo_ms,
+    redo_window: 1ms * redo_ms,
+    memory: Int.max_value(),
+  }
+
+  var screen = Screen.usual, learner = Learner(targets_on(screen), settings)
+  var model = Model {}, now = 0, is_b_enabled = true
   for step in steps {
     now += step.pause.ms
     match step.action {
       :tap(x, hand) => {
         tap = learner.tap(on_row(F64(x)), 1ms * now, hand)
         selected = tap.choice.selected?.id
+        expect model.taps.all(earlier => earlier.id != tap.id)
         for id in letters {
-          if (x - middle_of(id)).abs() > 50 { expect selected != id }
+          if not screen.reaches(id, x) { expect selected != id }
           if id == "b" and not is_b_enabled {
             expect selected != id and tap.choice.runners_up.all(rival => rival.id != id)
-          } else if (x - middle_of(id)).abs() <= 10 {
+          } else if screen.protects(id, x) {
             expect selected == id
           }
         }
 
-        model.tap(ModelTap { id: tap.id, x, hand, at: now, selected })
+        model.tap(ModelTap { id: tap.id, x, hand, at: now, screen, selected })
       }
       :undo(back) => {
         at = model.taps.size - 1 - Int(back % 3)
@@ -126,8 +175,17 @@ fn play(steps: [Step]) -> Learner {
         expect learner.undo(model.taps[at].id, 1ms * now) == model.undo(at, now)
       }
       :toggle_b => {
+        if screen.find("b") is none { continue }
         is_b_enabled = not is_b_enabled
         learner.set_enabled("b", is_b_enabled)
+        learner.settle(1ms * now)
+      }
+      :show(next) => {
+        saved = learner.save()
+        screen = next
+        is_b_enabled = true
+        learner.set_layout(targets_on(screen))
+        expect learner.save() == saved
         learner.settle(1ms * now)
       }
     }
@@ -144,9 +202,15 @@ test "each tap teaches what the model says, when the model says" (steps: List<St
 
 // Generated sessions are short, and seldom have a correction in them.
 test "the same holds in a long session with many corrections" {
-  var rng = random.new(each(0..5))
-  steps = List.filled_by(400, _ => {
+  set_time_limit(120s)
+  var rng = random.new(each(0..10))
+  does_screen_change = each(false, true)
+  steps = List.filled_by(1000, _ => {
     pause = Pause.all[rng.weighted([4.0, 3.0, 1.0]) else panic("the weights are positive")]
+    if does_screen_change and rng.chance(0.2) {
+      return Step { pause, action: :show(Screen.all[rng.below(Screen.all.size)]) }
+    }
+
     action: Action = match rng.below(20) {
       0 => :toggle_b
       1..=7 => :undo(if rng.chance(0.7) { 0 } else { u8(rng.below(3)) })
@@ -156,6 +220,7 @@ test "the same holds in a long session with many corrections" {
     Step { pause, action }
   })
 
-  learner = play(steps)
+  var learner = play(steps)
+  learner.set_layout(targets_on(:usual))
   expect letters.sum(id => learner.habit(id, :right).corrections) > 0
 }
