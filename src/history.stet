@@ -78,6 +78,7 @@ pub type History {
     every j, b in @pending { i == j or a.touch.id != b.touch.id }
   }
 
+  claim every each in @pending { are_in_reach(each.touch.nearby, each.touch.point) }
   claim every each in @pending {
     if each.fate is :corrected(redo, missed) {
       each.touch.could_be_meant_for(redo, missed) and Int(redo.id) < @next_id
@@ -97,6 +98,8 @@ pub fn History.record(
   selected: Place?,
   take nearby: List<Place>,
 ) -> TapId {
+  proved require are_in_reach(nearby, point)
+
   claim @has_issued_just(result, old self)
   claim every was in old @pending {
     if was.fate is :standing { @holds(was.touch) }

@@ -97,6 +97,10 @@ pub spec fn History.has_dropped_what_was_due(self, before: History, now: Duratio
   }
 }
 
+spec fn are_in_reach(places: [Place], point: Point) -> Bool {
+  every place in places { place.reach.contains(point) }
+}
+
 // A tap can only be put down to another target if it was a near miss as the layout then stood, and
 // a later tap selected that.
 spec fn Touch.could_be_meant_for(self, redo: Touch, missed: Target) -> Bool {
