@@ -62,17 +62,17 @@ fn main() {
 | `redo_window` | 3s | How soon after an undo the next tap can be its correction |
 | `memory` | 100 | How many taps a target remembers for each hand before older ones fade |
 
-A tap takes about 4 µs among 36 targets, and 0.5 ms among 10,000. Checking a layout compares every pair of targets, which takes 0.2 s for 10,000.
+A tap takes about 4 µs among 36 targets, and 0.5 ms among 10,000. Checking a layout, as `Learner` and `set_layout` do, compares every pair of targets, which takes 0.2 s for 10,000.
 
 demo/main.stet puts a simulated typist at a keyboard, and their typos fall from about 8% to under 1%. Build it with `stet build demo/main.stet -o tmp/demo`, and run `tmp/demo`.
 
 ## What's proved
-These hold for every layout, setting and sequence of calls. They're about calls that return, since it isn't proved that none panics.
+These hold for every layout, setting and sequence of calls, including changes of layout. They're about calls that return, since it isn't proved that none panics.
 
 **Choosing**
 - A tap in an enabled target's protected center selects that target, whatever has been learned or loaded, and is never a close call.
 - A center lies inside its target and includes the target's midpoint. Centers and reaches have the sizes in the table above, give or take rounding.
-- A disabled target is never returned, as the selection or as a runner-up. Nor is a target that the tap is out of reach of.
+- A disabled target is never returned, as the selection or as a runner-up. Nor is a target that the tap is out of reach of, or one that isn't in the layout now.
 - Every enabled target within reach is returned exactly once, and the runners-up are in order of their `likelihood`.
 - A tap within reach of a target selects something, unless a disabled target is within reach too.
 - Outside the centers, a tap goes to the target in reach that scores best for that hand, and a tie goes to the earlier one. If that target is disabled, nothing is selected. The scores themselves are only tested.
@@ -81,15 +81,20 @@ These hold for every layout, setting and sequence of calls. They're about calls 
 **Learning**
 - A tap is recorded for at most one target, at most once, and only after its undo window has passed. One that selects nothing is never recorded. Neighbors consult that record, so the tap affects their offsets and spreads too.
 - A tap that isn't undone is recorded for the target that it selected, by the first `tap`, `undo` or `settle` after its window.
-- A tap that's undone in time is never recorded for the target that it selected. It can only be recorded for another if it was within that one's reach, and outside its own target's center. An undo is in time if it returns true, which it can't once any call's `now` has passed the tap's window.
-- What's recorded is the point that was reported, for the hand that was reported, under the `memory` that was set. The arithmetic that averages it in is only tested.
+- A tap that's undone in time is never recorded for the target that it selected. It can only be recorded for another if, in the layout at the time of the tap, it was within that one's reach and outside its own target's center. An undo is in time if it returns true, which it can't once any call's `now` has passed the tap's window.
+- What's recorded is the point that was reported, for the hand that was reported, under the `memory` that was set. It's measured from the target as that was at the time of the tap, wherever it has gone since. The arithmetic that averages it in is only tested.
+- A learner never gives out a tap id twice, and an undo never takes back a tap that has another id.
 - A `load` that fails changes nothing.
 
+**Changing the layout**
+- `set_layout` accepts just the lists that a new learner with the same settings would. The targets are then exactly those in the list, enabled as it says. A refusal changes nothing. Which error it gives is only tested.
+- It leaves the settings, what has been learned, the held taps and their windows and pairings exactly as they were.
+
 ## What's only tested
-- Which tap is paired with an undone one as its redo, and that a correction waits until that redo is accepted, by examples and against a plain model (tests/sessions.tests). Generated words are also deleted and retyped (tests/retyping.tests).
+- Which tap is paired with an undone one as its redo, and that a correction waits until that redo is accepted, by examples and against a plain model, with and without changes of layout (tests/sessions.tests). Generated words are also deleted and retyped (tests/retyping.tests).
 - The offsets, spreads, scores and likelihoods, the sharing among neighbors and the flag for close calls, by examples and against a plain model on generated layouts and settings (tests/statistics.tests). That includes what `habit` returns.
 - That a new learner splits a gap between targets down its middle, and that faint evidence moves no boundary far, even where targets overlap.
-- That learning helps simulated people. It hasn't been tried on recordings of real ones.
+- That learning helps simulated people, even on a list that scrolls after each tap. It hasn't been tried on recordings of real ones.
 - That a saved profile loads as it was, and that one that's cut short or has impossible numbers is refused. There's no checksum, so other damage isn't noticed, and a missing number counts as 0.
 - The limits on a target's position and size, and just when two centers count as touching.
 
