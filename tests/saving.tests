@@ -40,6 +40,13 @@ test "a profile in the first version's format loads" {
   expect learner.choose(on_row(44.0)).selected?.id == "b"
 }
 
+test "a number that's missing from a profile counts as 0" {
+  var learner = Learner(row("ab"))
+  learner.load(sample.replace(`"corrections":1,`, "").replace(`"mean":0.25,`, ""))
+  habit = learner.habit("a")
+  expect habit.taps == 4 and habit.corrections == 0 and habit.offset.x == 0.0
+}
+
 test "a damaged profile is refused, and changes nothing" {
   damaged = each(
     "",

@@ -50,3 +50,11 @@ test "a protected center holds even where a neighbor has become likelier" {
   expect choice.selected?.id == "b" and not choice.is_close
   expect choice.runners_up[0].likelihood > 0.99
 }
+
+test "a disabled target's boundary is learned like any other" {
+  var learner = Learner(row("ab"))
+  practice(edit learner, [28.0, 68.0], 30)
+  learner.set_enabled("b", false)
+  expect selected_at(learner, on_row(46.0)) == "a"
+  expect selected_at(learner, on_row(49.0)) is none
+}
