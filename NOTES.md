@@ -4,19 +4,21 @@
 None.
 
 ## Rules that must always hold
-These hold across any changes of layout.
+These hold across any changes of layout or screen, whatever the zones have learned.
 
 1. A tap in an enabled target's protected center selects that target, whatever has been learned.
    A center lies inside its target, and is never empty.
 2. A disabled target is never returned, not even as a runner-up.
-3. No tap teaches more than one target, or teaches twice.
+3. No tap teaches more than one target and one zone, or teaches either of them twice.
 4. A tap teaches nothing while it can still be undone.
-5. A tap that I undid in time never teaches the target that it wrongly selected.
+5. A tap that I undid in time never teaches the target that it wrongly selected, and teaches a zone
+   only as a correction.
 6. A tap never selects a target that it's far from.
 7. Until something has been learned of a hand, its tap selects the target that it's drawn on.
 8. A tap only ever selects a target that's in the layout now.
 9. What a tap teaches doesn't depend on where its target went afterwards.
 10. A tap's id never undoes another tap.
+11. Taps on one-off targets never add an id to my saved profile.
 
 ## Other rules that a user would notice
 - A tap after an undo is paired with the tap that was undone last. Of several undone at the same
@@ -28,6 +30,9 @@ These hold across any changes of layout.
 - A miss is judged by the layout at the time of the miss. The redo's target must have been in that
   layout, enabled or not, and the correction teaches where the miss landed from it as it then was.
   Whether the redo is on an undo key goes by the layout at the time of the redo.
+- A correction counts as a tap on the target that it was meant for. That target's middle, size and
+  one-off mark, and the screen, are taken as they were at the time of the miss. The mark on the
+  target that it wrongly selected makes no difference.
 - A change of layout teaches nothing, and neither ends nor extends a window or a pairing. It
   replaces whatever `set_enabled` had set.
 - If the redo is undone too, the tap that it corrected teaches nothing.
@@ -40,6 +45,13 @@ These hold across any changes of layout.
 - A target consults neighbors within three of its shorter sides, and nearer ones count for more.
   Together they count for at most 16 taps. It never stores their evidence or passes it on, and only
   consults those that are in the layout now.
+- A square screen shares its zones with those that are taller than wide. A point with a NaN is in no
+  zone, and reports no taps.
+- A zone's taps fade in each direction separately, and only when a new tap teaches that direction.
+- A target consults the zone that holds its middle, and those that touch that one. Nearness is
+  measured in zones, across and down. The zones' limit of 16 taps is apart from the neighbors'.
+  With a `memory` of 16 or less, a target's own taps may never outweigh either.
+- Along a side that's too long to teach a zone, a target takes the zones' offset but not their spread.
 - A disabled target's boundary is learned like any other, so a tap on its edge can come to select its
   neighbor. A tap that was meant for it still lists the enabled neighbors as runners-up.
 - A spread is never less than an eighth of its target's size.
