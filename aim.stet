@@ -9,6 +9,7 @@ import ./src/history { History, Touch, Windows }
 import ./src/layout { Layout, Place, is_usable }
 import ./src/profile { Key, Profile }
 import ./src/scoring
+import ./src/screen { Screen, can_be_screen }
 
 pub type Point = geometry.Point
 pub type Rect = geometry.Rect
@@ -17,6 +18,7 @@ pub type Fraction = layout.Fraction
 pub type Reach = layout.Reach
 pub type LayoutError = layout.LayoutError
 pub type UnknownTarget = layout.UnknownTarget
+pub type BadScreen = screen.BadScreen
 pub type Choice = choice.Choice
 pub type Candidate = choice.Candidate
 pub type Hand = profile.Hand
@@ -57,9 +59,16 @@ pub data Habit {
 
 // One person's aim at a layout, which may change. Each `now` that it's given is the time since any
 // fixed moment, such as an input event's timestamp.
-pub type Learner { layout: Layout, settings: Settings, history: History, profile: Profile }
+pub type Learner {
+  layout: Layout,
+  screen: Screen? = none,
+  settings: Settings,
+  history: History,
+  profile: Profile,
+}
   // Nothing that's learned or loaded can move a protected center, or enable a target.
   claim every pub method except [set_layout, set_enabled] { identical(@layout, old @layout) }
+  claim every pub method except [set_screen] { identical(@screen, old @screen) }
   claim every pub method except [tap, undo, settle, load] { identical(@profile, old @profile) }
   claim every pub method except [tap, undo, settle] { identical(@history, old @history) }
   claim every pub method { @history.follows(old @history) }
@@ -96,6 +105,16 @@ pub fn Learner.set_layout(edit self, targets: [Target]) fails LayoutError {
   claim if fails { identical(self, old self) }
 
   @layout = Layout(targets, @settings.protected_fraction, @settings.reach)
+}
+
+// Gives the screen's bounds, in the layout's units. Call it again when the screen turns or changes
+// size.
+pub fn Learner.set_screen(edit self, bounds: Rect) fails BadScreen {
+  claim succeeds == can_be_screen(bounds)
+  claim if succeeds { @screen is some(now) and identical(now.bounds, bounds) }
+  claim if fails { identical(self, old self) }
+
+  @screen = Screen(bounds)
 }
 
 pub fn Learner.set_enabled(edit self, id: Str, is_enabled: Bool) fails UnknownTarget {

@@ -1,6 +1,8 @@
 import aim { Hand, Learner, Point, Rect, Settings, Target }
 import random { Rng }
 
+pub const phone = Rect { x: 0.0, y: 0.0, width: 360.0, height: 720.0 }
+
 pub fn key(id: Str, x: F64, y: F64 = 0.0, width: F64 = 40.0) -> Target {
   Target { id, bounds: Rect { x, y, width, height: 40.0 } }
 }

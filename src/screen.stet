@@ -1,0 +1,43 @@
+// The screen, and the zones that it's cut into.
+
+import ./geometry { Point, Rect }
+
+// Counted from the left, or from the top.
+pub type Third = Int where 0 <= it <= 2
+
+// Screens that are wider than tall have their own set of zones.
+pub data Zone { is_landscape: Bool, across: Third, down: Third }
+
+pub type Screen { pub readonly bounds: Rect }
+
+pub data BadScreen {}
+
+BadScreen is Shown {
+  fn text(self) -> Text {
+    "a screen needs a position within 1e9 of 0, and sides from 1e-6 to 1e9"
+  }
+}
+
+pub fn Screen.new(bounds: Rect) -> Screen {
+  if not bounds.is_in_range() { fail BadScreen {} }
+  Screen { bounds }
+}
+
+// The limits are the same as a target's.
+pub spec fn can_be_screen(bounds: Rect) -> Bool { bounds.is_in_range() }
+
+fn Screen.is_landscape(self) -> Bool { @bounds.width > @bounds.height }
+
+// A point on a line belongs to the right or lower zone, and one off the screen to the nearest.
+pub fn Screen.zone_at(self, point: Point) -> Zone {
+  Zone {
+    is_landscape: @is_landscape(),
+    across: third_at(point.x, @bounds.x, @bounds.width),
+    down: third_at(point.y, @bounds.y, @bounds.height),
+  }
+}
+
+fn third_at(position: F64, start: F64, length: F64) -> Third {
+  third = length / 3.0
+  if position < start + third { 0 } else if position < start + 2.0 * third { 1 } else { 2 }
+}
