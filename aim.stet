@@ -7,7 +7,7 @@ import ./src/estimate { estimate }
 import ./src/geometry
 import ./src/history { History, Touch, Windows }
 import ./src/layout { Layout, Place, is_usable }
-import ./src/profile { Key, Profile }
+import ./src/profile { Evidence, Key, Profile, ZoneKey }
 import ./src/scoring
 import ./src/screen { Screen, can_be_screen }
 
@@ -19,6 +19,7 @@ pub type Reach = layout.Reach
 pub type LayoutError = layout.LayoutError
 pub type UnknownTarget = layout.UnknownTarget
 pub type BadScreen = screen.BadScreen
+pub type NoScreen = screen.NoScreen
 pub type Choice = choice.Choice
 pub type Candidate = choice.Candidate
 pub type Hand = profile.Hand
@@ -38,7 +39,7 @@ pub data Settings {
   undo_window: Window = 3s,
   // How long after an undo the next tap can count as its correction.
   redo_window: Window = 3s,
-  // How many taps each target remembers at full strength, for each hand.
+  // How many taps each target and zone remembers at full strength, for each hand.
   memory: Memory = 100,
 }
 
@@ -55,6 +56,15 @@ pub data Habit {
   taps: Int,
   // How many of those had selected another target, and were corrected.
   corrections: Int,
+}
+
+// What's known of one hand's aim in one zone of the screen.
+pub data ZoneHabit {
+  // Where taps land on average, from their targets' middles, in the layout's units. It's 0 in a
+  // direction that no tap has taught.
+  offset: Point,
+  // How many taps have taught this zone, in either direction.
+  taps: Int,
 }
 
 // One person's aim at a layout, which may change. Each `now` that it's given is the time since any
@@ -162,6 +172,7 @@ pub fn Learner.tap(edit self, point: Point, now: Duration, hand: Hand = :unknown
         at: now,
         place,
         nearby: @layout.near(point),
+        screen: @screen,
       })
     }
   } else {
@@ -179,7 +190,7 @@ pub fn Learner.tap(edit self, point: Point, now: Duration, hand: Hand = :unknown
     @layout.place(selected.id) else panic("a selected target is in the layout")
   })
 
-  Tap { id: @history.record(point, hand, now, place, nearby), choice }
+  Tap { id: @history.record(point, hand, now, place, nearby, @screen), choice }
 }
 
 // Reports that a tap was undone. Returns false if that's too late to affect what's learned, or if
@@ -214,6 +225,23 @@ pub fn Learner.habit(self, id: Str, hand: Hand = :unknown) -> Habit fails Unknow
     spread: Point { x: learned.spread.x * width, y: learned.spread.y * height },
     taps: evidence.taps,
     corrections: evidence.corrections,
+  }
+}
+
+// Reports on the zone that holds a point, or that's nearest to it.
+pub fn Learner.zone_habit(self, point: Point, hand: Hand = :unknown) -> ZoneHabit fails NoScreen {
+  claim fails == (@screen is none)
+
+  current = @screen else fail NoScreen {}
+  evidence = if point.x.is_nan() or point.y.is_nan() {
+    Evidence {}
+  } else {
+    @profile.zone_evidence(ZoneKey { zone: current.zone_at(point), hand })
+  }
+
+  ZoneHabit {
+    offset: Point { x: evidence.x.mean * current.unit(), y: evidence.y.mean * current.unit() },
+    taps: evidence.taps,
   }
 }
 

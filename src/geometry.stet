@@ -19,6 +19,8 @@ internal fn Rect.is_in_range(self) -> Bool {
 
 internal fn Rect.shorter_side(self) -> F64 { min(@width, @height) }
 
+internal fn Rect.midpoint(self) -> Point { Point { x: @x + @width / 2.0, y: @y + @height / 2.0 } }
+
 // Where a point is, from the rectangle's middle, in fractions of its width and height.
 internal fn Rect.relative(self, point: Point) -> Point {
   Point { x: (point.x - @x) / @width - 0.5, y: (point.y - @y) / @height - 0.5 }

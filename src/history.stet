@@ -5,15 +5,16 @@ part history_rules
 
 import ./geometry { Point, Rect }
 import ./layout { Place, Target }
-import ./profile { Hand, Key, Lesson }
+import ./profile { Hand, Key, Lesson, ZoneKey, ZoneLesson }
+import ./screen { Screen }
 
 // An id only means something to the learner that gave it out.
 pub type TapId = distinct Int
 
 pub type Window = Duration where it >= 0s
 
-// A tap that selected `place`. `nearby` has all the places that had it in their reach. They're kept
-// as they were at the time, since the layout may change before the tap is judged.
+// A tap that selected `place`. `nearby` has all the places that had it in their reach. They and the
+// screen are kept as they were at the time, since they may change before the tap is judged.
 pub data Touch {
   id: TapId,
   point: Point,
@@ -21,6 +22,7 @@ pub data Touch {
   at: Duration,
   place: Place,
   nearby: List<Place>,
+  screen: Screen?,
 }
 
 fn Touch.lesson_for(self, target: Target) -> Lesson {
@@ -28,7 +30,17 @@ fn Touch.lesson_for(self, target: Target) -> Lesson {
     key: Key { target: target.id, hand: @hand },
     miss: target.bounds.relative(@point),
     is_correction: target.id != @place.target.id,
+    for_zone: @zone_lesson_for(target.bounds),
   }
+}
+
+fn Touch.zone_lesson_for(self, bounds: Rect) -> ZoneLesson? {
+  screen = try @screen
+  middle = bounds.midpoint()
+  x = if screen.is_long(bounds.width) { none } else { some((@point.x - middle.x) / screen.unit()) }
+  y = if screen.is_long(bounds.height) { none } else { some((@point.y - middle.y) / screen.unit()) }
+  if x is none and y is none { return none }
+  ZoneLesson { key: ZoneKey { zone: screen.zone_at(middle), hand: @hand }, x, y }
 }
 
 // If this tap, which was undone, was a miss at the target that the redo selected, returns that
@@ -97,6 +109,7 @@ pub fn History.record(
   now: Duration,
   selected: Place?,
   take nearby: List<Place>,
+  screen: Screen?,
 ) -> TapId {
   proved require are_in_reach(nearby, point)
 
@@ -106,7 +119,7 @@ pub fn History.record(
   }
 
   claim if selected is some(place) {
-    @holds(Touch { id: result, point, hand, at: now, place, nearby })
+    @holds(Touch { id: result, point, hand, at: now, place, nearby, screen })
   } else {
     @has_no_trace_of(result)
   }
@@ -114,7 +127,7 @@ pub fn History.record(
   id = TapId(@next_id)
   @next_id += 1
   place = selected else return id
-  touch = Touch { id, point, hand, at: now, place, nearby }
+  touch = Touch { id, point, hand, at: now, place, nearby, screen }
   if not place.target.is_undo_key {
     @pairing_ended_at = none
     @redo(touch)

@@ -1,9 +1,11 @@
 // What has been learned about one person. It's kept by target id and in fractions of a target's
-// size, so it still applies after a layout is moved or scaled.
+// size, so it still applies after a layout is moved or scaled. It's also kept by zone, in fractions
+// of the screen's shorter side, so that it applies to targets that are new.
 
 import json { Json }
 import ./geometry { Point }
 import ./moments { Moments }
+import ./screen { Zone }
 
 // Each of these is learned separately.
 pub type Hand = left | right | unknown
@@ -12,10 +14,14 @@ pub type Hand = left | right | unknown
 pub type Memory = Int where it >= 1
 
 pub data Key { target: Text, hand: Hand }
+pub data ZoneKey { zone: Zone, hand: Hand }
 
 // One tap, and the target that it was meant for. `miss` is where it landed, from the target's
 // middle.
-pub data Lesson { key: Key, miss: Point, is_correction: Bool }
+pub data Lesson { key: Key, miss: Point, is_correction: Bool, for_zone: ZoneLesson? = none }
+
+// The same miss, in a zone's units. It's none in a direction that the tap says nothing about.
+pub data ZoneLesson { key: ZoneKey, x: F64?, y: F64? }
 
 // `taps` counts the corrections too.
 pub data Evidence {
@@ -25,13 +31,15 @@ pub data Evidence {
   y: Moments = Moments {},
 }
 
-pub type Profile { evidence: Map<Key, Evidence> }
+pub type Profile { evidence: Map<Key, Evidence>, zones: Map<ZoneKey, Evidence> = Map() }
 
 Profile is Json { is_saved = true }
 
 pub fn Profile.new() -> Profile { Profile { evidence: Map() } }
 
 pub fn Profile.evidence_for(self, key: Key) -> Evidence { @evidence.get(key) else Evidence {} }
+
+pub fn Profile.zone_evidence(self, key: ZoneKey) -> Evidence { @zones.get(key) else Evidence {} }
 
 pub fn Profile.learn(edit self, lessons: [Lesson], memory: Memory) {
   claim every key: Key {
@@ -51,14 +59,25 @@ pub fn Profile.learn(edit self, lessons: [Lesson], memory: Memory) {
 }
 
 fn Profile.learn_one(edit self, lesson: Lesson, memory: Memory) {
-  before = @evidence_for(lesson.key)
-  kept = F64(memory - 1)
-  @evidence[lesson.key] = Evidence {
-    taps: before.taps + 1,
-    corrections: before.corrections + if lesson.is_correction { 1 } else { 0 },
-    x: before.x.capped(kept).merged(Moments.of_one(lesson.miss.x)),
-    y: before.y.capped(kept).merged(Moments.of_one(lesson.miss.y)),
+  Lesson { key, miss, is_correction, for_zone } = lesson
+  @evidence[key] = @evidence_for(key).with_tap(miss.x, miss.y, is_correction, memory)
+  if for_zone is some(zone) {
+    @zones[zone.key] = @zone_evidence(zone.key).with_tap(zone.x, zone.y, is_correction, memory)
   }
+}
+
+fn Evidence.with_tap(self, x: F64?, y: F64?, is_correction: Bool, memory: Memory) -> Evidence {
+  Evidence {
+    taps: @taps + 1,
+    corrections: @corrections + if is_correction { 1 } else { 0 },
+    x: with_miss(@x, x, memory),
+    y: with_miss(@y, y, memory),
+  }
+}
+
+fn with_miss(axis: Moments, miss: F64?, memory: Memory) -> Moments {
+  distance = miss else return axis
+  axis.capped(F64(memory - 1)).merged(Moments.of_one(distance))
 }
 
 pub spec fn Profile.knows_nothing_of(self, hand: Hand) -> Bool {

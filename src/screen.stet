@@ -18,6 +18,12 @@ BadScreen is Shown {
   }
 }
 
+pub data NoScreen {}
+
+NoScreen is Shown {
+  fn text(self) -> Text { "there are no zones until set_screen has been called" }
+}
+
 pub fn Screen.new(bounds: Rect) -> Screen {
   if not bounds.is_in_range() { fail BadScreen {} }
   Screen { bounds }
@@ -25,6 +31,12 @@ pub fn Screen.new(bounds: Rect) -> Screen {
 
 // The limits are the same as a target's.
 pub spec fn can_be_screen(bounds: Rect) -> Bool { bounds.is_in_range() }
+
+// A zone's distances are fractions of this length.
+pub fn Screen.unit(self) -> F64 { @bounds.shorter_side() }
+
+// Where someone presses along a side that's this long says nothing about their aim.
+pub fn Screen.is_long(self, side: F64) -> Bool { side > @unit() / 4.0 }
 
 fn Screen.is_landscape(self) -> Bool { @bounds.width > @bounds.height }
 

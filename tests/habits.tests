@@ -1,12 +1,8 @@
 // Habits whose numbers can be worked out by hand. A stranger's counts for four taps, with no offset
 // and a spread of a quarter of each side.
 
-import aim { Learner, Point, Rect, Settings, Target }
-import ./helpers { selected_at }
-
-fn box(id: Str, x: F64, y: F64, width: F64, height: F64) -> Target {
-  Target { id, bounds: Rect { x, y, width, height } }
-}
+import aim { Learner, Point, Settings }
+import ./helpers { box, selected_at }
 
 fn tap_often(edit learner: Learner, times: Int, x: F64, y: F64) {
   for _ in 0..times { _ = learner.tap(Point { x, y }, 0s) }

@@ -73,3 +73,40 @@ pub fn somewhere_near(edit rng: Rng, targets: [Target]) -> Point {
   Rect { x, y, width, height } = targets[rng.below(targets.size)].bounds
   Point { x: x + width * (1.5 * rng.float() - 0.25), y: y + height * (1.5 * rng.float() - 0.25) }
 }
+
+pub fn on_phone(targets: [Target], settings: Settings = Settings {}) -> Learner {
+  var learner = Learner(targets, settings)
+  learner.set_screen(phone)
+  learner
+}
+
+// How many taps have taught each zone of the phone, in reading order.
+pub fn zone_taps(learner: Learner, hand: Hand = :right) -> List<Int> {
+  List.filled_by(9, at => {
+    learner.zone_habit(
+      Point { x: 60.0 + 120.0 * F64(at % 3), y: 120.0 + 240.0 * F64(at / 3) },
+      hand,
+    ).taps
+  })
+}
+
+pub fn expect_zone(learner: Learner, x: F64, y: F64, taps: Int, offset: (F64, F64)) {
+  habit = learner.zone_habit(Point { x, y }, :right)
+  expect habit.taps == taps
+  expect habit.offset.x.is_near(offset.0, 1e-9) and habit.offset.y.is_near(offset.1, 1e-9)
+}
+
+pub fn box(id: Str, x: F64, y: F64, width: F64, height: F64) -> Target {
+  Target { id, bounds: Rect { x, y, width, height } }
+}
+
+// The middle of reply is in the top left zone of the phone, and that of delete is in the next.
+pub const reply_and_delete: List<Target> = [key("reply", 80.0), key("delete", 120.0)]
+
+// Slips onto delete, undoes that and taps reply. Both taps are still held afterward.
+pub fn correct_a_slip(edit learner: Learner) {
+  slip = learner.tap(on_row(121.0), 0s, :right)
+  expect slip.choice.selected?.id == "delete"
+  expect learner.undo(slip.id, 1s)
+  expect learner.tap(on_row(115.0), 2s, :right).choice.selected?.id == "reply"
+}

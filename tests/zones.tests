@@ -1,9 +1,13 @@
 // The screen, and what taps teach its zones.
 
-import aim { BadScreen, Learner, Rect, Target }
-import ./helpers { key, on_row, phone }
+import aim { BadScreen, Hand, Learner, NoScreen, Point, Rect, Settings, Target }
+import ./helpers {
+  box, correct_a_slip, expect_zone, key, on_phone, on_row, phone, reply_and_delete, zone_taps,
+}
 
-const layout_a: List<Target> = [key("reply", 80.0), key("delete", 120.0)]
+fn press(edit learner: Learner, x: F64, y: F64, now: Duration) {
+  _ = learner.tap(Point { x, y }, now, :right)
+}
 
 test "a screen is refused just if a target with its bounds would be" {
   position = each(0.0, -1e9, 1.1e9, F64.infinity(), 0.0 / 0.0)
@@ -11,7 +15,7 @@ test "a screen is refused just if a target with its bounds would be" {
   bounds =
     each(Rect { ..phone, x: position, width: side }, Rect { ..phone, y: position, height: side })
 
-  var learner = Learner(layout_a)
+  var learner = Learner(reply_and_delete)
   learner.set_layout([Target { id: "whole", bounds }]) catch :bad_bounds(_) {
     expect learner.set_screen(bounds) fails BadScreen {}
     return
@@ -22,15 +26,113 @@ test "a screen is refused just if a target with its bounds would be" {
 
 test "a new screen teaches nothing, and leaves windows and pairings alone" {
   (redo_at, corrections) = each((4s, 1), (4s + 1us, 0))
-  var learner = Learner(layout_a)
+  var learner = Learner(reply_and_delete)
   miss = learner.tap(on_row(121.0), 0s, :right)
   learner.set_screen(phone)
   expect learner.undo(miss.id, 1s)
   learner.set_screen(Rect { ..phone, width: 1000.0 })
   _ = learner.tap(on_row(115.0), redo_at, :right)
   learner.set_screen(phone)
-  expect learner.save() == Learner(layout_a).save()
+  expect learner.save() == Learner(reply_and_delete).save()
 
   learner.settle(10s)
   expect learner.habit("reply", :right).corrections == corrections
+}
+
+test "a tap teaches its hand's zone once its window has passed" {
+  var learner = on_phone(reply_and_delete)
+  press(edit learner, 110.0, 20.0, 0s)
+  learner.settle(3s)
+  expect_zone(learner, 10.0, 10.0, taps: 0, offset: (0.0, 0.0))
+
+  learner.settle(4s)
+  expect_zone(learner, 10.0, 10.0, taps: 1, offset: (10.0, 0.0))
+  expect_zone(learner, -5.0, -5.0, taps: 1, offset: (10.0, 0.0))
+  expect_zone(learner, 120.0, 10.0, taps: 0, offset: (0.0, 0.0))
+  expect_zone(learner, 0.0 / 0.0, 10.0, taps: 0, offset: (0.0, 0.0))
+  expect zone_taps(learner, each(Hand.left, Hand.unknown)).sum() == 0
+}
+
+test "a correction teaches the zone of the target that was meant, and not the one it landed in" {
+  var learner = on_phone(reply_and_delete)
+  correct_a_slip(edit learner)
+  learner.settle(10s)
+  expect_zone(learner, 10.0, 10.0, taps: 2, offset: (18.0, 0.0))
+  expect_zone(learner, 121.0, 20.0, taps: 0, offset: (0.0, 0.0))
+  habit = learner.habit("reply", :right)
+  expect habit.taps == 2 and habit.corrections == 1
+}
+
+test "an undone tap that isn't corrected teaches no zone" {
+  var learner = on_phone(reply_and_delete)
+  expect learner.undo(learner.tap(on_row(121.0), 0s, :right).id, 3s)
+  learner.settle(1h)
+  expect zone_taps(learner).sum() == 0
+}
+
+test "a long side teaches a zone nothing in its direction" {
+  var learner = on_phone([
+    box("row", 0.0, 300.0, 360.0, 44.0),
+    box("tile", 135.0, 360.0, 90.0, 100.0),
+    box("card", 0.0, 500.0, 360.0, 200.0),
+  ])
+
+  press(edit learner, 40.0, 334.0, 0s)
+  press(edit learner, 186.0, 440.0, 1s)
+  press(edit learner, 40.0, 520.0, 2s)
+  learner.settle(3500ms)
+  expect_zone(learner, 180.0, 360.0, taps: 1, offset: (0.0, 12.0))
+
+  learner.settle(10s)
+  expect ["row", "tile", "card"].all(id => learner.habit(id, :right).taps == 1)
+  expect_zone(learner, 180.0, 360.0, taps: 2, offset: (6.0, 12.0))
+  expect zone_taps(learner) == [0, 0, 0, 0, 2, 0, 0, 0, 0]
+}
+
+test "a wide screen has its own zones, and distances scale with the shorter side" {
+  var learner = on_phone(reply_and_delete)
+  press(edit learner, 110.0, 20.0, 0s)
+  learner.set_screen(Rect { x: 0.0, y: 0.0, width: 720.0, height: 360.0 })
+  learner.settle(4s)
+  expect_zone(learner, 10.0, 10.0, taps: 0, offset: (0.0, 0.0))
+
+  learner.set_screen(Rect { x: 0.0, y: 1000.0, width: 720.0, height: 1440.0 })
+  expect_zone(learner, 10.0, 1010.0, taps: 1, offset: (20.0, 0.0))
+  expect learner.set_screen(Rect { ..phone, width: 0.0 }) fails BadScreen {}
+  expect_zone(learner, 10.0, 1010.0, taps: 1, offset: (20.0, 0.0))
+}
+
+test "a tap from before there was a screen teaches no zone, even as a correction" {
+  var learner = Learner(reply_and_delete)
+  expect learner.zone_habit(on_row(10.0), :right) fails NoScreen {}
+  expect learner.undo(learner.tap(on_row(121.0), 0s, :right).id, 1s)
+  learner.set_screen(phone)
+  press(edit learner, 115.0, 20.0, 2s)
+  learner.settle(10s)
+  expect learner.habit("reply", :right).taps == 2
+  expect_zone(learner, 10.0, 10.0, taps: 1, offset: (15.0, 0.0))
+}
+
+test "a change of layout keeps the screen, and each tap teaches the zone that its target was in" {
+  var learner = on_phone(reply_and_delete)
+  expect learner.undo(learner.tap(on_row(121.0), 0s, :right).id, 1s)
+  learner.set_layout([key("reply", 280.0, 600.0)])
+  press(edit learner, 303.0, 616.0, 2s)
+  learner.set_layout([])
+  learner.settle(10s)
+  expect_zone(learner, 10.0, 10.0, taps: 1, offset: (21.0, 0.0))
+  expect_zone(learner, 300.0, 600.0, taps: 1, offset: (3.0, -4.0))
+}
+
+test "a zone's older taps fade, but only in a direction that new ones teach" {
+  targets = [key("key", 160.0), box("row", 0.0, 100.0, 360.0, 40.0)]
+  var learner = on_phone(targets, Settings { memory: 2 })
+  for _ in 0..50 { press(edit learner, 188.0, 28.0, 0s) }
+  for _ in 0..2 { press(edit learner, 10.0, 112.0, 0s) }
+  learner.settle(10s)
+  expect_zone(learner, 180.0, 10.0, taps: 52, offset: (8.0, -4.0))
+
+  press(edit learner, 176.0, 20.0, 10s)
+  learner.settle(20s)
+  expect_zone(learner, 180.0, 10.0, taps: 53, offset: (2.0, -2.0))
 }
