@@ -239,17 +239,18 @@ pub fn Learner.zone_habit(self, point: Point, hand: Hand = :unknown) -> ZoneHabi
     @profile.zone_evidence(ZoneKey { zone: current.zone_at(point), hand })
   }
 
-  ZoneHabit {
-    offset: Point { x: evidence.x.mean * current.unit(), y: evidence.y.mean * current.unit() },
-    taps: evidence.taps,
-  }
+  // A loaded profile may have a mean with no weight behind it.
+  x = if evidence.x.weight > 0.0 { evidence.x.mean } else { 0.0 }
+  y = if evidence.y.weight > 0.0 { evidence.y.mean } else { 0.0 }
+  ZoneHabit { offset: Point { x: x * current.unit(), y: y * current.unit() }, taps: evidence.taps }
 }
 
 // Returns what has been learned, as JSON. Taps that haven't been settled yet aren't in it.
 pub fn Learner.save(self) -> Text { @profile.to_json() }
 
 // Replaces what has been learned with what `save` returned. That may come from another layout:
-// targets are matched by id, and those that this one lacks are kept for the next save.
+// targets are matched by id, and those that this one lacks are kept for the next save. The
+// zones are replaced too, but not the screen.
 pub fn Learner.load(edit self, saved: Str) fails BadProfile {
   claim if fails { identical(@profile, old @profile) }
 

@@ -33,7 +33,12 @@ pub data Evidence {
 
 pub type Profile { evidence: Map<Key, Evidence>, zones: Map<ZoneKey, Evidence> = Map() }
 
-Profile is Json { is_saved = true }
+// A profile with no zones is written as it was before there were any, so an older build can load
+// it.
+Profile is Json {
+  is_saved = true
+  omits_defaults = true
+}
 
 pub fn Profile.new() -> Profile { Profile { evidence: Map() } }
 
@@ -134,9 +139,13 @@ pub fn Profile.to_json(self) -> Text { json.encode(self) }
 pub fn Profile.from_json(text: Str) -> Profile {
   profile = json.decode_strict<Profile>(text) catch e { fail BadProfile { reason: "{e}" } }
   for key, evidence in profile.evidence {
-    if not evidence.is_possible() {
+    if not evidence.is_possible(max_saved_miss) {
       fail BadProfile { reason: "no taps could have given the numbers for {key.target}" }
     }
+  }
+
+  if profile.zones.any((_, evidence) => not evidence.is_possible(max_saved_zone_miss)) {
+    fail BadProfile { reason: "no taps could have given the numbers for one of the zones" }
   }
 
   profile
@@ -148,11 +157,14 @@ const max_saved_taps = 1 << 53
 // The largest reach allows a miss of 4.5 targets, and this leaves room for rounding.
 const max_saved_miss = 10.0
 
+// A side that teaches a zone is at most a quarter of the zone's unit.
+const max_saved_zone_miss = max_saved_miss / 4.0
+
 // Impossible numbers could overflow, and then spoil every choice near their target.
-fn Evidence.is_possible(self) -> Bool {
+fn Evidence.is_possible(self, max_miss: F64) -> Bool {
   0 <= @corrections <= @taps <= max_saved_taps and [@x, @y].all(axis => {
     0.0 <= axis.weight <= F64(@taps)
       and axis.variance >= 0.0
-      and (axis.mean * axis.mean + axis.variance).sqrt() <= max_saved_miss
+      and (axis.mean * axis.mean + axis.variance).sqrt() <= max_miss
   })
 }

@@ -1,5 +1,5 @@
 import aim { Learner, Point, Rect, Settings, Target }
-import ./helpers { key }
+import ./helpers { box, key }
 
 test "the smallest and largest targets give sound likelihoods, and a profile that loads" {
   corner = each(0.0, 1e9, -1e9)
@@ -18,5 +18,16 @@ test "the smallest and largest targets give sound likelihoods, and a profile tha
   }
 
   expect learner.habit("odd").taps == 49
+  expect learner.load(learner.save()) succeeds
+}
+
+test "the farthest miss that a zone can learn gives a profile that loads" {
+  corner = each(0.0, 1e9, -1e9)
+  side = each(1e-6, 2.5e8)
+  var learner = Learner([box("odd", corner, corner, side, side)], Settings { reach: 4.0 })
+  learner.set_screen(Rect { x: corner, y: corner, width: 4.0 * side, height: 4.0 * side })
+  _ = learner.tap(Point { x: corner - 4.0 * side, y: corner + side + 4.0 * side }, 0s)
+  learner.settle(1h)
+  expect learner.zone_habit(Point { x: corner, y: corner }).taps == 1
   expect learner.load(learner.save()) succeeds
 }

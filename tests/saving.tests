@@ -1,5 +1,8 @@
-import aim { BadProfile, Learner, Rect, Target }
-import ./helpers { on_row, practice, row, taught }
+import aim { BadProfile, Learner, NoScreen, Rect, Target }
+import ./helpers {
+  correct_a_slip, expect_zone, on_phone, on_row, phone, practice, reply_and_delete, row, taught,
+  zone_taps,
+}
 
 fn practiced() -> Learner {
   var learner = Learner(row("ab"))
@@ -117,4 +120,68 @@ test "a load replaces what was learned, and taps that were still held teach afte
 
   learner.settle(2h)
   expect taught(learner, "ab") == [5, 0]
+}
+
+fn with_a_zone() -> Learner {
+  var learner = on_phone(reply_and_delete)
+  correct_a_slip(edit learner)
+  learner.settle(10s)
+  learner
+}
+
+test "zones are loaded and saved by a learner with no screen, and the screen isn't" {
+  saved = with_a_zone().save()
+  var learner = Learner([])
+  learner.load(saved)
+  expect learner.save() == saved
+  expect learner.zone_habit(on_row(10.0), :right) fails NoScreen {}
+
+  learner.set_screen(phone)
+  expect_zone(learner, 10.0, 10.0, taps: 2, offset: (18.0, 0.0))
+}
+
+test "a profile from before there were zones leaves them empty, and is saved as it was" {
+  var learner = with_a_zone()
+  learner.load(sample)
+  expect zone_taps(learner).sum() == 0
+  expect learner.save() == sample.replace("\n", "")
+}
+
+const zone_sample = """
+  \{"evidence":[],"zones":[[\{"zone":\{"is_landscape":false,"across":2,"down":1},"hand":"right"},
+  \{"taps":4,"corrections":1,"x":\{"weight":3,"mean":0.25,"variance":0.5},
+  "y":\{"weight":2,"mean":-0.125,"variance":0.75}}]]}
+  """
+
+test "a profile in the first format with zones loads" {
+  var learner = on_phone([])
+  learner.load(zone_sample)
+  expect_zone(learner, 300.0, 360.0, taps: 4, offset: (90.0, -45.0))
+}
+
+test "a zone's offset is 0 in a direction that has no weight" {
+  var learner = on_phone([])
+  (weight, offset) = each((`"weight":3`, (0.0, -45.0)), (`"weight":2`, (90.0, 0.0)))
+  learner.load(zone_sample.replace(weight, `"weight":0`))
+  expect_zone(learner, 300.0, 360.0, taps: 4, offset: offset)
+}
+
+test "impossible numbers for a zone are refused, and change nothing" {
+  (sound, impossible) = each(
+    (`"across":2`, `"across":3`),
+    (`"down":1`, `"down":-1`),
+    (`"taps":4`, `"taps":9223372036854775807`),
+    (`"corrections":1`, `"corrections":5`),
+    (`"corrections":1`, `"corrections":-1`),
+    (`"weight":3`, `"weight":4.01`),
+    (`"weight":2`, `"weight":-0.01`),
+    (`"mean":0.25`, `"mean":2.4`),
+    (`"mean":-0.125`, `"mean":-1e200`),
+    (`"variance":0.5`, `"variance":-0.01`),
+    (`"variance":0.75`, `"variance":6.24`),
+  )
+
+  var learner = with_a_zone()
+  expect learner.load(zone_sample.replace(sound, impossible)) fails BadProfile { .. }
+  expect learner.save() == with_a_zone().save()
 }
