@@ -27,7 +27,7 @@ pub data Touch {
 
 fn Touch.lesson_for(self, target: Target) -> Lesson {
   Lesson {
-    key: Key { target: target.id, hand: @hand },
+    key: if target.is_one_off { none } else { Key { target: target.id, hand: @hand } },
     miss: target.bounds.relative(@point),
     is_correction: target.id != @place.target.id,
     for_zone: @zone_lesson_for(target.bounds),

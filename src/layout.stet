@@ -8,6 +8,9 @@ pub data Target {
   is_enabled: Bool = true,
   // Set this on a backspace key or an Undo button, so that a tap on it isn't taken for a redo.
   is_undo_key: Bool = false,
+  // Set this on a target that won't be seen again, such as a row of a feed. Its taps still teach
+  // its zone, but nothing is stored under its id.
+  is_one_off: Bool = false,
 }
 
 pub type LayoutError =

@@ -17,8 +17,8 @@ pub data Key { target: Text, hand: Hand }
 pub data ZoneKey { zone: Zone, hand: Hand }
 
 // One tap, and the target that it was meant for. `miss` is where it landed, from the target's
-// middle.
-pub data Lesson { key: Key, miss: Point, is_correction: Bool, for_zone: ZoneLesson? = none }
+// middle. A one-off target has no key.
+pub data Lesson { key: Key?, miss: Point, is_correction: Bool, for_zone: ZoneLesson? = none }
 
 // The same miss, in a zone's units. It's none in a direction that the tap says nothing about.
 pub data ZoneLesson { key: ZoneKey, x: F64?, y: F64? }
@@ -64,8 +64,11 @@ pub fn Profile.learn(edit self, lessons: [Lesson], memory: Memory) {
 }
 
 fn Profile.learn_one(edit self, lesson: Lesson, memory: Memory) {
-  Lesson { key, miss, is_correction, for_zone } = lesson
-  @evidence[key] = @evidence_for(key).with_tap(miss.x, miss.y, is_correction, memory)
+  Lesson { miss, is_correction, for_zone, .. } = lesson
+  if lesson.key is some(key) {
+    @evidence[key] = @evidence_for(key).with_tap(miss.x, miss.y, is_correction, memory)
+  }
+
   if for_zone is some(zone) {
     @zones[zone.key] = @zone_evidence(zone.key).with_tap(zone.x, zone.y, is_correction, memory)
   }

@@ -110,3 +110,5 @@ pub fn correct_a_slip(edit learner: Learner) {
   expect learner.undo(slip.id, 1s)
   expect learner.tap(on_row(115.0), 2s, :right).choice.selected?.id == "reply"
 }
+
+pub fn one_off(target: Target) -> Target { Target { ..target, is_one_off: true } }
