@@ -136,7 +136,7 @@ pub fn Learner.set_enabled(edit self, id: Str, is_enabled: Bool) fails UnknownTa
 // Says what a tap here would select, without learning from it.
 pub fn Learner.choose(self, point: Point, hand: Hand = :unknown) -> Choice {
   claim is_safe(result, @layout, point)
-  claim is_likeliest(result, @profile, @layout, point, hand)
+  claim is_likeliest(result, @profile, @layout, @screen, point, hand)
   claim if @profile.knows_nothing_of(hand) { goes_by_drawing(result, @layout.places, point) }
 
   @choose_among(@layout.near(point), point, hand)
@@ -146,10 +146,10 @@ fn Learner.choose_among(self, nearby: [Place], point: Point, hand: Hand) -> Choi
   proved require identical(nearby, @layout.near(point))
 
   claim is_safe(result, @layout, point)
-  claim is_likeliest(result, @profile, @layout, point, hand)
+  claim is_likeliest(result, @profile, @layout, @screen, point, hand)
   claim if @profile.knows_nothing_of(hand) { goes_by_drawing(result, @layout.places, point) }
 
-  costs = scoring.costs(@profile, @layout, nearby, point, hand)
+  costs = scoring.costs(@profile, @layout, @screen, nearby, point, hand)
   decided = decide(nearby, costs, point, @settings.close_ratio)
   prove if @profile.knows_nothing_of(hand) { goes_by_drawing(decided, @layout.places, point) } by {
     free_places_win(decided, @layout, costs, point)
@@ -161,7 +161,7 @@ fn Learner.choose_among(self, nearby: [Place], point: Point, hand: Hand) -> Choi
 // Reports a tap, and says what it selects.
 pub fn Learner.tap(edit self, point: Point, now: Duration, hand: Hand = :unknown) -> Tap {
   claim is_safe(result.choice, @layout, point)
-  claim is_likeliest(result.choice, @profile, @layout, point, hand)
+  claim is_likeliest(result.choice, @profile, @layout, @screen, point, hand)
   claim if @profile.knows_nothing_of(hand) { goes_by_drawing(result.choice, @layout.places, point) }
   claim if result.choice.selected is some(selected) {
     any place in @layout.places {
@@ -218,7 +218,7 @@ pub fn Learner.settle(edit self, now: Duration) {
 pub fn Learner.habit(self, id: Str, hand: Hand = :unknown) -> Habit fails UnknownTarget {
   target = @layout.place(id)?.target else fail UnknownTarget { id }
   Rect { width, height, .. } = target.bounds
-  learned = estimate(@profile, @layout, target, hand)
+  learned = estimate(@profile, @layout, @screen, target, hand)
   evidence = @profile.evidence_for(Key { target: id, hand })
   Habit {
     offset: Point { x: learned.offset.x * width, y: learned.offset.y * height },
@@ -261,11 +261,17 @@ spec fn is_likeliest(
   choice: Choice,
   profile: Profile,
   layout: Layout,
+  screen: Screen?,
   point: Point,
   hand: Hand,
 ) -> Bool {
   nearby = layout.near(point)
-  favors_lowest_cost(choice, nearby, scoring.costs(profile, layout, nearby, point, hand), point)
+  favors_lowest_cost(
+    choice,
+    nearby,
+    scoring.costs(profile, layout, screen, nearby, point, hand),
+    point,
+  )
 }
 
 // Each target has learned from each held tap that was due to teach it, once, and those are no

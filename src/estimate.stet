@@ -1,10 +1,11 @@
 // Works out where a person's taps land when they aim at a target. Distances here are fractions of
 // that target's width or height, measured from its middle.
 
-import ./geometry { Point }
+import ./geometry { Point, Rect }
 import ./layout { Layout, Target }
 import ./moments { Moments }
-import ./profile { Hand, Key, Profile }
+import ./profile { Hand, Key, Profile, ZoneKey }
+import ./screen { Screen }
 
 // What's assumed of a stranger, which counts for as much as four taps: they aim true, and a
 // target's edges are two standard deviations from its middle.
@@ -21,7 +22,7 @@ const neighborhood = 3.0
 const touching_share = 0.5
 
 // All the neighbors together count for no more than this many taps, so that a target's own taps
-// outweigh them in the end.
+// outweigh them in the end. So do all the zones together.
 const max_borrowed = 16.0
 
 pub data Estimate {
@@ -31,17 +32,29 @@ pub data Estimate {
   trust: F64,
 }
 
-pub fn estimate(profile: Profile, layout: Layout, target: Target, hand: Hand) -> Estimate {
+pub fn estimate(
+  profile: Profile,
+  layout: Layout,
+  screen: Screen?,
+  target: Target,
+  hand: Hand,
+) -> Estimate {
   claim if profile.knows_nothing_of(hand) { result.trust == 0.0 }
 
   own = profile.evidence_for(Key { target: target.id, hand })
   (borrowed_x, borrowed_y) = borrow(profile, layout, target, hand)
-  x = assumed.merged(borrowed_x).merged(own.x)
-  y = assumed.merged(borrowed_y).merged(own.y)
+  (zones_x, zones_y) = consult_zones(profile, screen, target.bounds, hand)
+  local_x = assumed.merged(borrowed_x).merged(own.x)
+  local_y = assumed.merged(borrowed_y).merged(own.y)
+  x = local_x.merged(zones_x)
+  y = local_y.merged(zones_y)
+
+  // A feed's rows teach their zones in just one direction, and that has to be enough to act on.
+  weight = min(local_x.weight, local_y.weight) + max(zones_x.weight, zones_y.weight)
   Estimate {
     offset: Point { x: x.mean, y: y.mean },
     spread: Point { x: max(x.variance.sqrt(), min_spread), y: max(y.variance.sqrt(), min_spread) },
-    trust: 1.0 - assumed.weight / min(x.weight, y.weight),
+    trust: 1.0 - assumed.weight / weight,
   }
 }
 
@@ -79,4 +92,34 @@ fn lent(moments: Moments, share: F64, size_ratio: F64) -> Moments {
     // The same miss is a smaller fraction of a larger target.
     Moments { ..moments, weight: moments.weight * share, mean: moments.mean * size_ratio }
   }
+}
+
+// Pools the evidence of the zones around a target, for each axis. None of this is stored either.
+fn consult_zones(
+  profile: Profile,
+  screen: Screen?,
+  bounds: Rect,
+  hand: Hand,
+) -> (Moments, Moments) {
+  claim if profile.knows_nothing_of(hand) { result.0.weight == 0.0 and result.1.weight == 0.0 }
+
+  current = screen else return (Moments {}, Moments {})
+  var x = Moments {}, y = Moments {}
+  for (zone, nearness) in current.zones_around(bounds.midpoint()) {
+    evidence = profile.zone_evidence(ZoneKey { zone, hand })
+    share = nearness * nearness
+    x = x.merged(lent_by_zone(evidence.x, share, current, bounds.width))
+    y = y.merged(lent_by_zone(evidence.y, share, current, bounds.height))
+  }
+
+  (x.capped(max_borrowed), y.capped(max_borrowed))
+}
+
+// A zone's evidence on one axis, as it applies to a side of this length.
+fn lent_by_zone(moments: Moments, share: F64, screen: Screen, side: F64) -> Moments {
+  scale = screen.unit() / side
+
+  // People press anywhere along a wide row, however tightly their taps cluster on a button.
+  variance = if screen.is_long(side) { assumed.variance } else { moments.variance * scale * scale }
+  Moments { weight: moments.weight * share, mean: moments.mean * scale, variance }
 }

@@ -14,7 +14,7 @@ fn estimate_of(id: Str, profile: Profile, hand: Hand = :right) -> Estimate {
   bar = button("bar", -200.0, 200.0)
   keys = [bar, button("a", 0.0), button("b", 40.0), button("c", 80.0), button("far", 240.0)]
   target = keys.first_where(key => key.id == id) else panic("no such key")
-  estimate(profile, Layout(keys, 0.5, 0.75), target, hand)
+  estimate(profile, Layout(keys, 0.5, 0.75), none, target, hand)
 }
 
 const untaught = Estimate {

@@ -89,9 +89,12 @@ fn with_miss(axis: Moments, miss: F64?, memory: Memory) -> Moments {
 }
 
 pub spec fn Profile.knows_nothing_of(self, hand: Hand) -> Bool {
-  every key: Key {
+  (every key: Key {
     if key.hand == hand { identical(@evidence_for(key), Evidence {}) }
-  }
+  })
+    and every key: ZoneKey {
+      if key.hand == hand { identical(@zone_evidence(key), Evidence {}) }
+    }
 }
 
 pub spec fn Profile.has_gained(self, before: Profile, key: Key, taps: Int) -> Bool {

@@ -5,6 +5,7 @@ import ./estimate { Estimate, estimate }
 import ./geometry { Point, Rect }
 import ./layout { Layout, Place, is_on_top }
 import ./profile { Hand, Profile }
+import ./screen { Screen }
 
 // What it costs to be a whole target away from a target's drawn edge. It matches how fast the
 // learned costs of two untaught keys part at their boundary, so neither kind swamps the other.
@@ -18,6 +19,7 @@ const edge_steepness = 16.0
 pub fn costs(
   profile: Profile,
   layout: Layout,
+  screen: Screen?,
   nearby: [Place],
   point: Point,
   hand: Hand,
@@ -29,7 +31,7 @@ pub fn costs(
     }
   }
 
-  estimates = nearby.map(place => estimate(profile, layout, place.target, hand))
+  estimates = nearby.map(place => estimate(profile, layout, screen, place.target, hand))
 
   // All the targets share one trust and one unit, or their costs couldn't be compared.
   trust = estimates.map(learned => learned.trust).max() else return []

@@ -53,3 +53,28 @@ fn third_at(position: F64, start: F64, length: F64) -> Third {
   third = length / 3.0
   if position < start + third { 0 } else if position < start + 2.0 * third { 1 } else { 2 }
 }
+
+// The zone that holds a point and those that touch that one, each with a nearness of up to 1. It
+// changes smoothly, so a target's aim doesn't jump as it scrolls from one zone to the next.
+pub fn Screen.zones_around(self, point: Point) -> List<(Zone, F64)> {
+  var zones = List<(Zone, F64)>()
+  for across in 0..3 {
+    for down in 0..3 {
+      nearness = nearness_to(across, point.x, @bounds.x, @bounds.width)
+        * nearness_to(down, point.y, @bounds.y, @bounds.height)
+
+      if nearness > 0.0 {
+        zones.push((Zone { is_landscape: @is_landscape(), across, down }, nearness))
+      }
+    }
+  }
+
+  zones
+}
+
+// This is 1 in the middle of a third, and falls to 0 at the far side of the next. No zone lies
+// beyond an outer third, so a position that's past its middle counts as being there.
+fn nearness_to(third: Third, position: F64, start: F64, length: F64) -> F64 {
+  in_thirds = (3.0 * (position - start) / length).clamp(0.5, 2.5)
+  max(1.0 - (in_thirds - (F64(third) + 0.5)).abs() / 1.5, 0.0)
+}
