@@ -1,7 +1,7 @@
 // Generated sessions, compared with a model that keeps every event and judges them in hindsight.
 
-import aim { Hand, Learner, Settings, TapId, Target }
-import random
+import aim { Hand, Learner, Point, Rect, Settings, TapId, Target }
+import random { Rng }
 import ./helpers { key, on_row }
 
 const letters = ["a", "b", "c"]
@@ -26,10 +26,10 @@ fn keys_on(screen: Screen) -> List<ModelKey> {
   })
 }
 
-fn targets_on(screen: Screen) -> List<Target> {
+fn targets_on(screen: Screen, one_off: Text? = none) -> List<Target> {
   keys_on(screen).map(drawn => {
     target = key(drawn.id, F64(drawn.middle - drawn.width / 2), width: F64(drawn.width))
-    Target { ..target, is_undo_key: drawn.id == "undo" }
+    Target { ..target, is_undo_key: drawn.id == "undo", is_one_off: one_off == drawn.id }
   })
 }
 
@@ -43,6 +43,29 @@ fn Screen.protects(self, id: Str, x: Int) -> Bool {
   @find(id) is some(drawn) and (x - drawn.middle).abs() <= drawn.width / 4
 }
 
+// What `set_screen` is given. Every key is too long to teach a zone on the watch, and the wide b is
+// on all but the tablet.
+table Display | left: Int | top: Int | width: Int | height: Int {
+  phone       | 0         | 0        | 180        | 360
+  turned      | 30        | -100     | 360        | 180
+  tablet      | -180      | -460     | 360        | 720
+  watch       | 0         | 0        | 150        | 150
+}
+
+fn Display.bounds(self) -> Rect {
+  Rect { x: F64(@left), y: F64(@top), width: F64(@width), height: F64(@height) }
+}
+
+fn Display.shorter_side(self) -> Int { min(@width, @height) }
+
+// The zone that holds a point on the row, as whether it's on a wide screen and its place in reading
+// order.
+fn Display.zone_at(self, x: Int) -> (Bool, Int) {
+  across = (3 * (x - @left)).floor_div(@width).clamp(0, 2)
+  down = (3 * (20 - @top)).floor_div(@height).clamp(0, 2)
+  (@width > @height, 3 * down + across)
+}
+
 type Spot = Int where -40 <= it <= 230
 
 table Pause | ms: Int {
@@ -51,8 +74,8 @@ table Pause | ms: Int {
   long      | 2000
 }
 
-// `undo` counts back from the latest tap.
-type Action = tap(Spot, Hand) | undo(u8) | toggle_b | show(Screen)
+// `undo` counts back from the latest tap. `mark` makes one key one-off, or none.
+type Action = tap(Spot, Hand) | undo(u8) | toggle_b | show(Screen) | mark(u8) | resize(Display)
 data Step { pause: Pause, action: Action }
 
 data ModelTap {
@@ -61,6 +84,8 @@ data ModelTap {
   hand: Hand,
   at: Int,
   screen: Screen,
+  display: Display?,
+  one_off: Text?,
   selected: Text?,
   undone_at: Int? = none,
   awaits_redo: Bool = false,
@@ -126,17 +151,61 @@ fn Model.pupil(self, tap: ModelTap, now: Int) -> Text? {
 }
 
 fn expect_same_lessons(learner: Learner, model: Model, now: Int) {
-  var alone = copy learner
+  // This one has no screen, so it consults no zones.
+  saved = learner.save()
+  var alone = Learner([])
+  alone.load(saved)
   for id in ["a", "b", "c", "undo"] {
     // With no neighbors, a key's offset is the mean of its own taps and of four true ones.
     alone.set_layout([key(id, 0.0)])
+    var is_taught = false
     for hand in Hand.all {
-      teachers = model.taps.filter(tap => tap.hand == hand and model.pupil(tap, now) == id)
+      teachers = model.taps.filter(
+        tap => tap.hand == hand and model.pupil(tap, now) == id and tap.one_off != id
+      )
+
+      is_taught = is_taught or not teachers.is_empty()
       habit = alone.habit(id, hand)
       expect habit.taps == teachers.size
       expect habit.corrections == teachers.count(tap => tap.selected != id)
       offset = 40.0 * teachers.sum(tap => miss_from(tap, id)) / F64(teachers.size + 4)
       expect (habit.offset.x - offset).abs() < 1e-9
+    }
+
+    expect saved.contains("\"{id}\"") == is_taught
+  }
+
+  expect_same_zones(edit alone, model, now)
+}
+
+// `miss` is how far across the tap landed, as a fraction of its display's shorter side.
+data ZoneTap { hand: Hand, zone: (Bool, Int), miss: F64? }
+
+fn Model.zone_taps(self, now: Int) -> List<ZoneTap> {
+  @taps.filter_map(tap => {
+    display = try tap.display
+    drawn = try tap.screen.find(try @pupil(tap, now))
+    unit = display.shorter_side()
+    if 4 * min(drawn.width, 40) > unit { return none }
+    miss = if 4 * drawn.width > unit { none } else { some(F64(tap.x - drawn.middle) / F64(unit)) }
+    ZoneTap { hand: tap.hand, zone: display.zone_at(drawn.middle), miss }
+  })
+}
+
+fn expect_same_zones(edit learner: Learner, model: Model, now: Int) {
+  taught = model.zone_taps(now)
+  for (is_wide, width, height) in [(false, 3.0, 6.0), (true, 6.0, 3.0)] {
+    learner.set_screen(Rect { x: 0.0, y: 0.0, width, height })
+    for at in 0..9 {
+      point = Point { x: width / 3.0 * F64(at % 3), y: height / 3.0 * F64(at / 3) }
+      for hand in Hand.all {
+        teachers = taught.filter(tap => tap.hand == hand and tap.zone == (is_wide, at))
+        misses = teachers.filter_map(tap => tap.miss)
+        offset = if misses.is_empty() { 0.0 } else { 3.0 * misses.sum() / F64(misses.size) }
+        habit = learner.zone_habit(point, hand)
+        expect habit.taps == teachers.size
+        expect habit.offset.x.is_near(offset, 1e-9) and habit.offset.y == 0.0
+      }
     }
   }
 }
@@ -151,6 +220,7 @@ fn play(steps: [Step]) -> Learner {
 
   var screen = Screen.usual, learner = Learner(targets_on(screen), settings)
   var model = Model {}, now = 0, is_b_enabled = true
+  var display: Display? = none, one_off: Text? = none
   for step in steps {
     now += step.pause.ms
     match step.action {
@@ -167,7 +237,7 @@ fn play(steps: [Step]) -> Learner {
           }
         }
 
-        model.tap(ModelTap { id: tap.id, x, hand, at: now, screen, selected })
+        model.tap(ModelTap { id: tap.id, x, hand, at: now, screen, display, one_off, selected })
       }
       :undo(back) => {
         at = model.taps.size - 1 - Int(back % 3)
@@ -184,7 +254,20 @@ fn play(steps: [Step]) -> Learner {
         saved = learner.save()
         screen = next
         is_b_enabled = true
-        learner.set_layout(targets_on(screen))
+        learner.set_layout(targets_on(screen, one_off))
+        expect learner.save() == saved
+        learner.settle(1ms * now)
+      }
+      :mark(which) => {
+        one_off = ["a", "b", "c", "undo"].get(Int(which % 5)).map(id => "{id}")
+        is_b_enabled = true
+        learner.set_layout(targets_on(screen, one_off))
+        learner.settle(1ms * now)
+      }
+      :resize(next) => {
+        saved = learner.save()
+        display = next
+        learner.set_screen(next.bounds())
         expect learner.save() == saved
         learner.settle(1ms * now)
       }
@@ -223,4 +306,33 @@ test "the same holds in a long session with many corrections" {
   var learner = play(steps)
   learner.set_layout(targets_on(:usual))
   expect letters.sum(id => learner.habit(id, :right).corrections) > 0
+}
+
+test "the same holds when the display and the marks change between a slip and its redo" {
+  set_time_limit(120s)
+  var rng = random.new(each(0..10)), steps = List<Step>()
+  for _ in 0..100 {
+    edge = 40 * rng.between(1, 2)
+    side = if rng.chance(0.5) { 1 } else { -1 }
+    slip = Spot.of(edge + side * rng.between(1, 9)) else panic("it's on the row")
+    redo = Spot.of(edge - side * rng.between(10, 30)) else panic("it's on the row")
+    for action in [Action.tap(slip, :right), Action.undo(0), Action.tap(redo, :right)] {
+      steps.push(Step { pause: :short, action })
+      if rng.chance(0.4) {
+        steps.push(Step { pause: :instant, action: any_change(edit rng) })
+      }
+    }
+  }
+
+  var learner = play(steps)
+  learner.set_layout(targets_on(:usual))
+  expect letters.sum(id => learner.habit(id, :right).corrections) > 10
+}
+
+fn any_change(edit rng: Rng) -> Action {
+  match rng.below(3) {
+    0 => :resize(Display.all[rng.below(Display.all.size)])
+    1 => :mark(u8(rng.below(5)))
+    else => :show(if rng.chance(0.5) { :usual } else { Screen.all[rng.below(Screen.all.size)] })
+  }
 }
