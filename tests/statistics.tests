@@ -51,13 +51,20 @@ fn limited(samples: [Sample], limit: F64) -> List<Sample> {
   samples.map(sample => Sample { ..sample, weight: sample.weight * scale })
 }
 
-data Curve { offset: F64, spread: F64, weight: F64 }
+data Curve { offset: F64, spread: F64, local_weight: F64, zone_weight: F64 }
 
 data Accepted { target: Text, hand: Hand, point: Point }
 
-data Model { targets: List<Target>, settings: Settings, accepted: List<Accepted> = [] }
+data Model {
+  targets: List<Target>,
+  settings: Settings,
+  screen: Rect?,
+  accepted: List<Accepted> = [],
+}
 
 fn Model.own_samples(self, target: Target, hand: Hand, axis: Axis) -> List<Sample> {
+  if target.is_one_off { return [] }
+
   var samples = List<Sample>()
   for tap in @accepted {
     if tap.target != target.id or tap.hand != hand { continue }
@@ -84,14 +91,81 @@ fn Model.lent_samples(self, from: Target, to: Target, hand: Hand, axis: Axis) ->
   })
 }
 
+// How many zones a target's middle is from the screen's left or top edge.
+fn in_zones(screen: Rect, rect: Rect, axis: Axis) -> F64 {
+  (start(rect, axis) + length(rect, axis) / 2.0 - start(screen, axis)) / length(screen, axis) * 3.0
+}
+
+fn is_long(screen: Rect, rect: Rect, axis: Axis) -> Bool {
+  4.0 * length(rect, axis) > shorter_side(screen)
+}
+
+// A zone is given by its middle, measured in zones.
+fn Model.zone_samples(self, screen: Rect, zone: Point, hand: Hand, axis: Axis) -> List<Sample> {
+  var samples = List<Sample>()
+  for tap in @accepted {
+    bounds = @targets.first_where(target => target.id == tap.target)?.bounds
+      else panic("a tap selects one of the targets")
+
+    is_in_zone = Axis.all.all(way => {
+      in_zones(screen, bounds, way).floor().clamp(0.0, 2.0) + 0.5 == coordinate(zone, way)
+    })
+
+    if not is_in_zone or tap.hand != hand or is_long(screen, bounds, axis) { continue }
+    samples = limited(samples, F64(@settings.memory - 1))
+    samples.push(Sample { weight: 1.0, value: miss(bounds, tap.point, axis) })
+  }
+
+  samples
+}
+
+// A zone's taps keep their distances. Along a long side, they scatter as a stranger's would.
+fn Model.consulted_samples(self, target: Target, hand: Hand, axis: Axis) -> List<Sample> {
+  screen = @screen else return []
+  var consulted = List<Sample>()
+  for x in [0.5, 1.5, 2.5] {
+    for y in [0.5, 1.5, 2.5] {
+      zone = Point { x, y }
+      var share = 1.0
+      for way in Axis.all {
+        apart = in_zones(screen, target.bounds, way).clamp(0.5, 2.5) - coordinate(zone, way)
+        share *= max(1.0 - apart.abs() / 1.5, 0.0).powi(2)
+      }
+
+      samples = @zone_samples(screen, zone, hand, axis)
+      if samples.is_empty() { continue }
+      lent = if is_long(screen, target.bounds, axis) {
+        scattered_around(mean_of(samples), weight_of(samples), length(target.bounds, axis))
+      } else {
+        samples
+      }
+
+      consulted += lent.map(sample => Sample { ..sample, weight: sample.weight * share })
+    }
+  }
+
+  limited(consulted, 16.0)
+}
+
+fn scattered_around(mean: F64, weight: F64, size: F64) -> List<Sample> {
+  [mean - size / 4.0, mean + size / 4.0].map(value => Sample { weight: weight / 2.0, value })
+}
+
 fn Model.curve(self, target: Target, hand: Hand, axis: Axis) -> Curve {
   size = length(target.bounds, axis)
-  assumed = [-size / 4.0, size / 4.0].map(value => Sample { weight: 2.0, value })
+  assumed = scattered_around(0.0, 4.0, size)
   borrowed = limited(@targets.flat_map(other => @lent_samples(other, target, hand, axis)), 16.0)
-  samples = assumed + borrowed + @own_samples(target, hand, axis)
+  local = assumed + borrowed + @own_samples(target, hand, axis)
+  consulted = @consulted_samples(target, hand, axis)
+  samples = local + consulted
   offset = mean_of(samples)
   variance = mean_of(samples.map(each => Sample { ..each, value: (each.value - offset).powi(2) }))
-  Curve { offset, spread: max(variance.sqrt(), size / 8.0), weight: weight_of(samples) }
+  Curve {
+    offset,
+    spread: max(variance.sqrt(), size / 8.0),
+    local_weight: weight_of(local),
+    zone_weight: weight_of(consulted),
+  }
 }
 
 // Whether a point is within this far of a target's middle, on each axis.
@@ -128,7 +202,9 @@ fn Model.rate(self, point: Point, hand: Hand) -> List<Rated> {
   unit = nearby.map(target => shorter_side(target.bounds)).min() else return []
   var trust = 0.0
   for target in nearby {
-    weight = min(@curve(target, hand, :across).weight, @curve(target, hand, :down).weight)
+    across = @curve(target, hand, :across)
+    down = @curve(target, hand, :down)
+    weight = min(across.local_weight, down.local_weight) + max(across.zone_weight, down.zone_weight)
     trust = max(trust, (weight - 4.0) / weight)
   }
 
@@ -197,12 +273,28 @@ fn any_settings(edit rng: Rng) -> Settings {
   }
 }
 
+// Scattered targets may lie off it, and some of their sides are over a quarter of its shorter one.
+fn any_screen(edit rng: Rng) -> Rect {
+  Rect {
+    x: -120.0 + 80.0 * rng.float(),
+    y: -120.0 + 80.0 * rng.float(),
+    width: 120.0 + 280.0 * rng.float(),
+    height: 120.0 + 280.0 * rng.float(),
+  }
+}
+
 test "habits and choices are what the plain model says" (seed: u64) {
   set_time_limit(120s)
   var rng = random.new(seed)
   settings = any_settings(edit rng)
-  targets = scattered(edit rng, settings)
-  var learner = Learner(targets, settings), model = Model { targets, settings }
+  var targets = scattered(edit rng, settings), screen: Rect? = none
+  if each(false, true) {
+    screen = any_screen(edit rng)
+    for edit target in targets { target.is_one_off = rng.chance(0.4) }
+  }
+
+  var learner = Learner(targets, settings), model = Model { targets, settings, screen }
+  if screen is some(bounds) { learner.set_screen(bounds) }
   for step in 0..120 {
     // One hand does most of the tapping, so that it reaches the limit on what's borrowed.
     hand = if rng.chance(0.8) { Hand.right } else { Hand.all[rng.below(3)] }
@@ -219,6 +311,7 @@ test "habits and choices are what the plain model says" (seed: u64) {
 
   var restored = Learner(targets, settings)
   restored.load(learner.save())
+  if screen is some(bounds) { restored.set_screen(bounds) }
   for target in targets {
     for hand in Hand.all {
       expect_same_habit(learner, model, target, hand)
