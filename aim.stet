@@ -274,11 +274,12 @@ spec fn is_likeliest(
   )
 }
 
-// Each target has learned from each held tap that was due to teach it, once, and those are no
-// longer held. A target with none due is exactly as it was.
+// Each target and zone has learned from each held tap that was due to teach it, once, and those are
+// no longer held. A target with none due is exactly as it was.
 spec fn Learner.learned_just_what_was_due(self, before: Learner, now: Duration) -> Bool {
   lessons = before.history.lessons_due(now)
   @profile.has_averaged_in(before.profile, lessons, @settings.memory)
+    and @profile.has_taught_zones(before.profile, lessons, @settings.memory)
     and @history.has_dropped_what_was_due(before.history, now)
     and every key: Key {
       @profile.has_gained(before.profile, key, before.history.due_for(key, now))

@@ -9,7 +9,8 @@ pub spec fn History.has_issued_just(self, id: TapId, before: History) -> Bool {
   Int(id) == before.next_id and @next_id == before.next_id + 1
 }
 
-// Whether just this tap is held, down to its point, hand, time and places, and hasn't been undone.
+// Whether just this tap is held, down to its point, hand, time, places and screen, and hasn't been
+// undone.
 pub spec fn History.holds(self, touch: Touch) -> Bool {
   any each in @pending { identical(each.touch, touch) and each.fate is :standing }
 }
@@ -56,16 +57,35 @@ spec fn Pending.is_due_to_teach(self, target: Str, window: Duration, now: Durati
   }
 }
 
+spec fn Pending.meant(self) -> Target {
+  if @fate is :corrected(_, missed) { missed } else { @touch.place.target }
+}
+
 // A tap that's due teaches where it landed, from the middle of the target that it was meant for,
 // as that was at the time of the tap.
 spec fn Pending.lesson_due(self, window: Duration, now: Duration) -> Lesson? {
-  meant = if @fate is :corrected(_, missed) { missed } else { @touch.place.target }
+  meant = @meant()
   if not @is_due_to_teach(meant.id, window, now) { return none }
   Rect { x, y, width, height } = meant.bounds
   Lesson {
-    key: Key { target: meant.id, hand: @touch.hand },
+    key: if meant.is_one_off { none } else { Key { target: meant.id, hand: @touch.hand } },
     miss: Point { x: (@touch.point.x - x) / width - 0.5, y: (@touch.point.y - y) / height - 0.5 },
     is_correction: @fate is :corrected(_, _),
+    for_zone: @touch.zone_lesson_due(meant.bounds),
+  }
+}
+
+// It also teaches the zone that held that target's middle, on the screen of the time, in each
+// direction where the target was no longer than a quarter of that screen's shorter side.
+spec fn Touch.zone_lesson_due(self, meant: Rect) -> ZoneLesson? {
+  screen = @screen else return none
+  unit = min(screen.bounds.width, screen.bounds.height)
+  if meant.width > unit / 4.0 and meant.height > unit / 4.0 { return none }
+  middle = Point { x: meant.x + meant.width / 2.0, y: meant.y + meant.height / 2.0 }
+  ZoneLesson {
+    key: ZoneKey { zone: screen.zone_at(middle), hand: @hand },
+    x: if meant.width > unit / 4.0 { none } else { some((@point.x - middle.x) / unit) },
+    y: if meant.height > unit / 4.0 { none } else { some((@point.y - middle.y) / unit) },
   }
 }
 
@@ -81,9 +101,12 @@ pub spec fn History.due_for(self, key: Key, now: Duration) -> Int {
   count_due(@pending, key, @windows.undo, now)
 }
 
+// A tap that was meant for a one-off target isn't due to any key.
 spec fn count_due(pending: [Pending], key: Key, window: Duration, now: Duration) -> Int {
   pending.count(
-    each => each.touch.hand == key.hand and each.is_due_to_teach(key.target, window, now)
+    each => each.touch.hand == key.hand
+      and not each.meant().is_one_off
+      and each.is_due_to_teach(key.target, window, now)
   )
 }
 

@@ -52,9 +52,11 @@ pub fn Profile.learn(edit self, lessons: [Lesson], memory: Memory) {
   }
 
   claim @has_averaged_in(old self, lessons, memory)
+  claim @has_taught_zones(old self, lessons, memory)
 
   for at, next in lessons {
     invariant @has_averaged_in(old self, lessons[..at], memory)
+    invariant @has_taught_zones(old self, lessons[..at], memory)
     invariant every key: Key {
       @has_gained(old self, key, lessons[..at].count(lesson => lesson.key == key))
     }
@@ -97,9 +99,10 @@ pub spec fn Profile.knows_nothing_of(self, hand: Hand) -> Bool {
     }
 }
 
+// A key that gains no taps keeps its numbers, and isn't added if it had none.
 pub spec fn Profile.has_gained(self, before: Profile, key: Key, taps: Int) -> Bool {
   @evidence_for(key).taps == before.evidence_for(key).taps + taps
-    and (taps > 0 or identical(@evidence_for(key), before.evidence_for(key)))
+    and (taps > 0 or identical(@evidence.get(key), before.evidence.get(key)))
 }
 
 // Each target's numbers are its old ones with its own lessons averaged in, and no others.
@@ -131,6 +134,39 @@ spec fn averaged(
   (
     x.capped(room).merged(Moments.of_one(last.miss.x)),
     y.capped(room).merged(Moments.of_one(last.miss.y)),
+  )
+}
+
+// Each zone has counted each of its own lessons once, and averaged in those and no others.
+pub spec fn Profile.has_taught_zones(
+  self,
+  before: Profile,
+  lessons: [Lesson],
+  memory: Memory,
+) -> Bool {
+  every key: ZoneKey {
+    was = before.zone_evidence(key)
+    now = @zone_evidence(key)
+    now.taps == was.taps + lessons.count(lesson => lesson.for_zone?.key == key)
+      and identical((now.x, now.y), averaged_for_zone(was, key, lessons, memory))
+  }
+}
+
+// A direction that a lesson says nothing about stays as it was.
+spec fn averaged_for_zone(
+  start: Evidence,
+  key: ZoneKey,
+  lessons: [Lesson],
+  memory: Memory,
+) -> (Moments, Moments) {
+  last = lessons.last() else return (start.x, start.y)
+  (x, y) = averaged_for_zone(start, key, lessons[..lessons.size - 1], memory)
+  taught = last.for_zone else return (x, y)
+  if taught.key != key { return (x, y) }
+  room = F64(memory - 1)
+  (
+    if taught.x is some(miss) { x.capped(room).merged(Moments.of_one(miss)) } else { x },
+    if taught.y is some(miss) { y.capped(room).merged(Moments.of_one(miss)) } else { y },
   )
 }
 

@@ -57,6 +57,8 @@ fn third_at(position: F64, start: F64, length: F64) -> Third {
 // The zone that holds a point and those that touch that one, each with a nearness of up to 1. It
 // changes smoothly, so a target's aim doesn't jump as it scrolls from one zone to the next.
 pub fn Screen.zones_around(self, point: Point) -> List<(Zone, F64)> {
+  claim every each in result { 0.0 < each.1 <= 1.0 }
+
   var zones = List<(Zone, F64)>()
   for across in 0..3 {
     for down in 0..3 {
