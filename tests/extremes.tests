@@ -31,3 +31,22 @@ test "the farthest miss that a zone can learn gives a profile that loads" {
   expect learner.zone_habit(Point { x: corner, y: corner }).taps == 1
   expect learner.load(learner.save()) succeeds
 }
+
+test "zones at their limits give sound likelihoods, and leave centers and reaches alone" {
+  (mean, variance) = each((0.0, 0.0), (2.5, 0.0), (-2.5, 0.0), (0.0, 6.25))
+  axis = "\{\"weight\":{each(1e-300, 1e-9, 1e15)},\"mean\":{mean},\"variance\":{variance}}"
+  zone = `{"zone":{"is_landscape":false,"across":0,"down":0},"hand":"unknown"}`
+  evidence = "\{\"taps\":1000000000000000,\"x\":{axis},\"y\":{axis}}"
+  side = each(1e-6, 40.0, 1e9)
+  var learner = Learner([box("a", -side, -side, side, side), box("b", 0.0, -side, side, side)])
+  learner.load("\{\"evidence\":[],\"zones\":[[{zone},{evidence}]]}")
+  screen_side = each(1e-6, 360.0, 1e9)
+  learner.set_screen(Rect { x: 0.0, y: 0.0, width: screen_side, height: screen_side })
+
+  (x, id) = each((-0.3, "a"), (0.3, "b"))
+  choice = learner.choose(Point { x: x * side, y: -side / 2.0 })
+  selected = choice.selected else panic("the tap is within reach")
+  expect selected.id == id
+  expect (selected.likelihood + choice.runners_up[0].likelihood).is_near(1.0, 1e-12)
+  expect learner.choose(Point { x: 0.0, y: side }).selected is none
+}
