@@ -1,5 +1,5 @@
 # aim
-Shifts the invisible boundaries between on-screen targets to suit one person's aim. Give it a layout, and report taps and undos. It works out which undone taps were misses, learns an offset and a spread for each target and hand, and says which target each new tap most likely meant. Until it has learned something, taps go to the targets as they're drawn.
+Shifts the invisible boundaries between on-screen targets to suit one person's aim. Give it a layout, and report taps and undos. It works out which undone taps were misses, learns an offset and a spread for each target and hand, and for each part of the screen, and says which target each new tap most likely meant. Until it has learned something, taps go to the targets as they're drawn.
 
 ## Using it
 Add this folder to your project with `stet add FOLDER me/aim`.
@@ -39,10 +39,12 @@ fn main() {
 | `undo(id, now)` | Reports that a tap was undone, and returns whether that was in time. |
 | `choose(point, hand)` | Says what a tap would select, without learning from it. |
 | `set_layout(targets)` | Replaces the targets, which are enabled as the list says. It fails as `Learner` does, and then changes nothing. |
+| `set_screen(bounds)` | Gives the screen's bounds, in the layout's units, so that its zones can learn. It refuses bounds that a target couldn't have, and then changes nothing. |
 | `set_enabled(id, is_enabled)` | Enables or disables a target. |
 | `settle(now)` | Learns from the taps that can no longer be undone. `tap` and `undo` do this too. |
-| `habit(id, hand)` | Returns a target's learned `offset` and `spread`, and how many `taps` and `corrections` taught it. |
-| `save()`, `load(saved)` | Turn what has been learned into JSON and back. Call `settle` before you save. |
+| `habit(id, hand)` | Returns a target's learned `offset` and `spread`, and how many `taps` and `corrections` taught it. The offset and spread include its neighbors and zones, and the counts don't. |
+| `zone_habit(point, hand)` | Returns how many `taps` have taught the zone at a point, and their mean `offset`, which is 0 in a direction that none has taught. It fails if there's no screen. |
+| `save()`, `load(saved)` | Turn what has been learned into JSON and back, with the zones but not the screen. Call `settle` before you save. |
 
 - `now` is the time since any fixed moment, such as an input event's timestamp. The package reads no clock and no files.
 - `hand` is `:left`, `:right` or, if you leave it out, `:unknown`.
@@ -60,14 +62,55 @@ fn main() {
 | `close_ratio` | 0.4 | A call is close if a runner-up is at least this fraction as likely as the winner |
 | `undo_window` | 3s | How long a tap is held back in case it's undone |
 | `redo_window` | 3s | How soon after an undo the next tap can be its correction |
-| `memory` | 100 | How many taps a target remembers for each hand before older ones fade |
+| `memory` | 100 | How many taps a target or a zone remembers for each hand before older ones fade |
 
-A tap takes about 4 µs among 36 targets, and 0.5 ms among 10,000. Checking a layout, as `Learner` and `set_layout` do, compares every pair of targets, which takes 0.2 s for 10,000.
+A tap takes about 4 µs among 36 targets, and 0.5 ms among 10,000. Zones add about 0.5 µs. Checking a layout, as `Learner` and `set_layout` do, compares every pair of targets, which takes 0.2 s for 10,000.
 
 demo/main.stet puts a simulated typist at a keyboard, and their typos fall from about 8% to under 1%. Build it with `stet build demo/main.stet -o tmp/demo`, and run `tmp/demo`.
 
+## Feeds and new targets
+Give the learner the screen's bounds, and it also learns a person's aim in each part of the screen, so a new target doesn't start from nothing. Mark the targets that won't come back with `is_one_off`, to keep their ids out of the saved profile.
+
+```stet
+import me/aim { Learner, Point, Rect, Target }
+
+// Ten rows of a feed, starting at this post.
+fn rows(first_post: Int) -> List<Target> {
+  List.filled_by(10, at => Target {
+    id: "post {first_post + at}",
+    bounds: Rect { x: 0.0, y: 100.0 + 44.0 * F64(at), width: 360.0, height: 44.0 },
+    is_one_off: true,
+  })
+}
+
+fn main() {
+  var learner = Learner([])
+  learner.set_screen(Rect { x: 0.0, y: 0.0, width: 360.0, height: 720.0 })
+
+  // On each page, someone lands 12 below the middle of the sixth row.
+  for page in 0..20 {
+    learner.set_layout(rows(10 * page))
+    _ = learner.tap(Point { x: 90.0, y: 354.0 }, 5s * page, :right)
+  }
+
+  // These rows have never been tapped, but a tap just over the edge of one still selects it.
+  learner.set_layout(rows(200))
+  tap = learner.tap(Point { x: 90.0, y: 367.0 }, 100s, :right)
+  Console.print(tap.choice.selected?.id else "nothing")  // post 205
+  Console.print("{learner.save().contains("post")}")  // false
+}
+```
+
+- The screen is cut into equal zones, three by three. A point on a line belongs to the right or lower one, and a point off the screen to the nearest. Each hand has its own zones, and a second set for screens that are wider than tall.
+- Call `set_screen` when the screen turns or changes size. A change of layout keeps it. A tap made before there was a screen teaches no zone.
+- A tap that teaches a target also teaches the zone that held that target's middle at the time. The zone learns how far the tap landed from that middle, and its distances scale with the screen's shorter side.
+- A side that's longer than a quarter of the screen's shorter side teaches the zone nothing in that direction. If both sides are, the tap teaches no zone.
+- Each target consults the zones at and around its middle, and nearer ones count for more. Together they count for at most 16 taps.
+- A one-off target is selected, undone and corrected like any other. The mark at the time of the tap decides whether the tap is stored under its id. Whatever was already stored there stays, and is still used.
+- A profile from a version without zones loads, and leaves them empty. Such a version can't load a profile that has any.
+
 ## What's proved
-These hold for every layout, setting and sequence of calls, including changes of layout. They're about calls that return, since it isn't proved that none panics.
+These hold for every layout, setting and sequence of calls, including changes of layout or screen, whatever the zones have learned. They're about calls that return, since it isn't proved that none panics.
 
 **Choosing**
 - A tap in an enabled target's protected center selects that target, whatever has been learned or loaded, and is never a close call.
@@ -76,26 +119,29 @@ These hold for every layout, setting and sequence of calls, including changes of
 - Every enabled target within reach is returned exactly once, and the runners-up are in order of their `likelihood`.
 - A tap within reach of a target selects something, unless a disabled target is within reach too.
 - Outside the centers, a tap goes to the target in reach that scores best for that hand, and a tie goes to the earlier one. If that target is disabled, nothing is selected. The scores themselves are only tested.
-- Until something has been learned or loaded for a hand, its tap on a target goes to a target that it's drawn on, or to nothing if that one is disabled. Outside the centers, it's the first one listed.
+- Until something has been learned or loaded for a hand, in a target or a zone, its tap on a target goes to a target that it's drawn on, or to nothing if that one is disabled. Outside the centers, it's the first one listed.
 
 **Learning**
-- A tap is recorded for at most one target, at most once, and only after its undo window has passed. One that selects nothing is never recorded. Neighbors consult that record, so the tap affects their offsets and spreads too.
-- A tap that isn't undone is recorded for the target that it selected, by the first `tap`, `undo` or `settle` after its window.
+- A tap is recorded for at most one target and one zone, at most once for each, and only after its undo window has passed. One that selects nothing is never recorded. Other targets consult those records, so the tap affects their offsets and spreads too.
+- A tap that isn't undone is recorded for the target that it selected, by the first `tap`, `undo` or `settle` after its window, unless that target was one-off at the time of the tap.
 - A tap that's undone in time is never recorded for the target that it selected. It can only be recorded for another if, in the layout at the time of the tap, it was within that one's reach and outside its own target's center. An undo is in time if it returns true, which it can't once any call's `now` has passed the tap's window.
 - What's recorded is the point that was reported, for the hand that was reported, under the `memory` that was set. It's measured from the target as that was at the time of the tap, wherever it has gone since. The arithmetic that averages it in is only tested.
+- When a tap is recorded for a target, or would be if that weren't one-off, it's also recorded for the zone that held the target's middle. That goes by the screen at the time of the tap, if there was one, and leaves out each direction where the target's side was too long. No other tap is recorded for a zone, so one that was undone in time only is as a correction. Which zone holds a point is only tested.
+- A tap adds an id to the profile only if it's recorded for that target, which it never is if the target was one-off at the time. Writing the profile as JSON is only tested.
 - A learner never gives out a tap id twice, and an undo never takes back a tap that has another id.
 - A `load` that fails changes nothing.
 
-**Changing the layout**
+**Changing the layout or the screen**
 - `set_layout` accepts just the lists that a new learner with the same settings would. The targets are then exactly those in the list, enabled as it says. A refusal changes nothing. Which error it gives is only tested.
-- It leaves the settings, what has been learned, the held taps and their windows and pairings exactly as they were.
+- `set_screen` accepts just the bounds that a target could have, and a refusal changes nothing.
+- Both leave the settings, what has been learned, the held taps and their windows and pairings exactly as they were. Only `set_screen` changes the screen, and it leaves the layout alone.
 
 ## What's only tested
-- Which tap is paired with an undone one as its redo, and that a correction waits until that redo is accepted, by examples and against a plain model, with and without changes of layout (tests/sessions.tests). Generated words are also deleted and retyped (tests/retyping.tests).
-- The offsets, spreads, scores and likelihoods, the sharing among neighbors and the flag for close calls, by examples and against a plain model on generated layouts and settings (tests/statistics.tests). That includes what `habit` returns.
+- Which tap is paired with an undone one as its redo, and that a correction waits until that redo is accepted, by examples and against a plain model, with and without changes of layout, screen and one-off marks (tests/sessions.tests). Generated words are also deleted and retyped (tests/retyping.tests).
+- The offsets, spreads, scores and likelihoods, the sharing among neighbors, what targets take from zones and the flag for close calls, by examples and against a plain model on generated layouts and settings (tests/statistics.tests). That includes what `habit` returns. What `zone_habit` returns is compared with the model of sessions.
 - That a new learner splits a gap between targets down its middle, and that faint evidence moves no boundary far, even where targets overlap.
-- That learning helps simulated people, even on a list that scrolls after each tap. It hasn't been tried on recordings of real ones.
+- That learning helps simulated people, even on a list that scrolls after each tap, and on feeds whose targets are always new (tests/feeds.tests). It hasn't been tried on recordings of real ones.
 - That a saved profile loads as it was, and that one that's cut short or has impossible numbers is refused. There's no checksum, so other damage isn't noticed, and a missing number counts as 0.
 - The limits on a target's position and size, and just when two centers count as touching.
 
-Layouts, settings and loaded profiles are checked at run time as they come in.
+Layouts, screens, settings and loaded profiles are checked at run time as they come in.
