@@ -1,10 +1,14 @@
 # Notes
 
 ## Open questions
-None.
+- Should a hint move a tap off the target that it's drawn on before anything has been learned of its
+  hand? The ticket on hints says that a tap just over the edge of an expected target selects it, but
+  rule 7 forbids that, and the ticket doesn't name it. So rule 7 stands, and such a tap stays where
+  it's drawn. One learned tap of that hand, anywhere, ends this.
 
 ## Rules that must always hold
-These hold across any changes of layout or screen, whatever the zones have learned.
+These hold across any changes of layout or screen, whatever the zones have learned, and whatever a
+tap's hint says.
 
 1. A tap in an enabled target's protected center selects that target, whatever has been learned.
    A center lies inside its target, and is never empty.
@@ -19,6 +23,9 @@ These hold across any changes of layout or screen, whatever the zones have learn
 9. What a tap teaches doesn't depend on where its target went afterwards.
 10. A tap's id never undoes another tap.
 11. Taps on one-off targets never add an id to my saved profile.
+12. With no hint, or an empty one, every answer is what it would be if there were no hints.
+13. Expecting a target never takes a tap away from it: if a tap would select it, it still does once
+    I add its id to the hint.
 
 ## Other rules that a user would notice
 - A tap after an undo is paired with the tap that was undone last. Of several undone at the same
@@ -57,7 +64,12 @@ These hold across any changes of layout or screen, whatever the zones have learn
 - A spread is never less than an eighth of its target's size.
 - How often a target is tapped doesn't make it likelier.
 - A protected center includes its edges, and a tap there is never a close call. Its likelihoods are
-  still the learned ones, so a runner-up's may be the highest.
+  still the learned ones, weighed by any hint, so a runner-up's may be the highest.
+- A hint makes each expected target in reach five times as likely, and the likelihoods are scaled to
+  add up to 1 again. Disabled targets count in that, so expecting one can make a tap just over its
+  edge select nothing.
+- Where rule 7 keeps a tap from an expected target, only the selection is held. The likelihoods, the
+  runners-up and the flag still go by the hint, so the call is close if a runner-up is likelier.
 - Targets may overlap, and the one listed first is on top, even if it's disabled. The boundary starts
   at its edge, and learning may give the covered one more of the overlap. Their protected centers may
   not touch, even if one of them is disabled.
