@@ -133,26 +133,33 @@ pub fn Learner.set_enabled(edit self, id: Str, is_enabled: Bool) fails UnknownTa
   @layout.set_enabled(id, is_enabled)
 }
 
-// Says what a tap here would select, without learning from it.
-pub fn Learner.choose(self, point: Point, hand: Hand = :unknown) -> Choice {
+// Says what a tap here would select, without learning from it. Each target whose id is in `hint` is
+// expected, and counts as five times as likely for this call.
+pub fn Learner.choose(self, point: Point, hand: Hand = :unknown, hint: [Text] = []) -> Choice {
   claim is_safe(result, @layout, point)
-  claim is_likeliest(result, @profile, @layout, @screen, point, hand)
+  claim is_likeliest(result, @profile, @layout, @screen, point, hand, hint)
   claim if @profile.knows_nothing_of(hand) { goes_by_drawing(result, @layout.places, point) }
 
-  @choose_among(@layout.near(point), point, hand)
+  @choose_among(@layout.near(point), point, hand, hint)
 }
 
-fn Learner.choose_among(self, nearby: [Place], point: Point, hand: Hand) -> Choice {
+fn Learner.choose_among(self, nearby: [Place], point: Point, hand: Hand, hint: [Text]) -> Choice {
   proved require identical(nearby, @layout.near(point))
 
   claim is_safe(result, @layout, point)
-  claim is_likeliest(result, @profile, @layout, @screen, point, hand)
+  claim is_likeliest(result, @profile, @layout, @screen, point, hand, hint)
   claim if @profile.knows_nothing_of(hand) { goes_by_drawing(result, @layout.places, point) }
 
-  costs = scoring.costs(@profile, @layout, @screen, nearby, point, hand)
-  decided = decide(nearby, costs, point, @settings.close_ratio)
+  plain = scoring.costs(@profile, @layout, @screen, nearby, point, hand)
+  costs = scoring.with_hint(plain, nearby, hint)
+
+  // Until a hand has taught something, its tap selects the target that it's drawn on. The plain
+  // costs see to that, but a hint could outweigh them.
+  needs_pin = not hint.is_empty() and not @profile.has_taps_of(hand)
+  pinned = if needs_pin { scoring.topmost(nearby, point) } else { none }
+  decided = decide(nearby, costs, pinned, point, @settings.close_ratio)
   prove if @profile.knows_nothing_of(hand) { goes_by_drawing(decided, @layout.places, point) } by {
-    free_places_win(decided, @layout, costs, point)
+    free_places_win(decided, @layout, costs, pinned, point)
   }
 
   decided
@@ -161,7 +168,7 @@ fn Learner.choose_among(self, nearby: [Place], point: Point, hand: Hand) -> Choi
 // Reports a tap, and says what it selects.
 pub fn Learner.tap(edit self, point: Point, now: Duration, hand: Hand = :unknown) -> Tap {
   claim is_safe(result.choice, @layout, point)
-  claim is_likeliest(result.choice, @profile, @layout, @screen, point, hand)
+  claim is_likeliest(result.choice, @profile, @layout, @screen, point, hand, [])
   claim if @profile.knows_nothing_of(hand) { goes_by_drawing(result.choice, @layout.places, point) }
   claim if result.choice.selected is some(selected) {
     any place in @layout.places {
@@ -185,7 +192,7 @@ pub fn Learner.tap(edit self, point: Point, now: Duration, hand: Hand = :unknown
 
   @settle(now)
   nearby = @layout.near(point)
-  choice = @choose_among(nearby, point, hand)
+  choice = @choose_among(nearby, point, hand, [])
   place = choice.selected.map(selected => {
     @layout.place(selected.id) else panic("a selected target is in the layout")
   })
@@ -264,14 +271,16 @@ spec fn is_likeliest(
   screen: Screen?,
   point: Point,
   hand: Hand,
+  hint: [Text],
 ) -> Bool {
   nearby = layout.near(point)
-  favors_lowest_cost(
-    choice,
-    nearby,
-    scoring.costs(profile, layout, screen, nearby, point, hand),
-    point,
-  )
+  plain = scoring.costs(profile, layout, screen, nearby, point, hand)
+  if hint.is_empty() {
+    return favors_lowest_cost(choice, nearby, plain, none, point)
+  }
+
+  pinned = if profile.has_taps_of(hand) { none } else { scoring.topmost(nearby, point) }
+  favors_lowest_cost(choice, nearby, scoring.with_hint(plain, nearby, hint), pinned, point)
 }
 
 // Each target and zone has learned from each held tap that was due to teach it, once, and those are

@@ -13,17 +13,26 @@ pub data Choice {
   selected: Candidate?,
   // The other enabled targets within reach, with the likeliest first.
   runners_up: List<Candidate>,
-  // Whether the first runner-up is nearly as likely. A tap in a protected center is never close.
+  // Whether the first runner-up is nearly as likely, or likelier. A tap in a protected center is
+  // never close.
   is_close: Bool,
 }
 
-pub fn decide(nearby: [Place], costs: [F64], point: Point, close_ratio: F64) -> Choice {
+// A protected center wins first, then the place that the tap is `pinned` to, then the lowest cost.
+pub fn decide(
+  nearby: [Place],
+  costs: [F64],
+  pinned: Size?,
+  point: Point,
+  close_ratio: F64,
+) -> Choice {
   require costs.size == nearby.size
+  require if pinned is some(at) { at < nearby.size }
   proved require are_distinct(nearby)
 
   claim result.honors_centers(nearby, point)
   claim result.names_only_enabled(nearby)
-  claim favors_lowest_cost(result, nearby, costs, point)
+  claim favors_lowest_cost(result, nearby, costs, pinned, point)
   claim result.names_none_twice()
   claim result.is_in_order()
   claim every place in nearby {
@@ -36,6 +45,7 @@ pub fn decide(nearby: [Place], costs: [F64], point: Point, close_ratio: F64) -> 
 
   protected = nearby.find_where(place => place.center.contains(point))
   winner = protected
+    else pinned
     else costs.find_min_by(cost => cost)
     else return Choice { selected: none, runners_up: [], is_close: false }
 

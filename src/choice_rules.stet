@@ -30,21 +30,30 @@ spec fn first_drawn_at(places: [Place], point: Point) -> Place? {
   places.filter(place => place.target.bounds.is_drawn_at(point)).first()
 }
 
-// If only the top target under a tap costs nothing, then going by cost is going by the drawing.
-pub proof fn free_places_win(choice: Choice, layout: Layout, costs: [F64], point: Point) {
+// If a tap is pinned to the top target under it, or only that one costs nothing, then going by cost
+// is going by the drawing.
+pub proof fn free_places_win(
+  choice: Choice,
+  layout: Layout,
+  costs: [F64],
+  pinned: Size?,
+  point: Point,
+) {
   spec nearby = layout.places.filter(place => place.reach.contains(point))
 
   require choice.honors_centers(layout.places, point)
-  require favors_lowest_cost(choice, nearby, costs, point)
-  require every at, cost in costs {
-    if is_on_top(nearby, at, point) { cost == 0.0 } else { cost > 0.0 }
-  }
+  require favors_lowest_cost(choice, nearby, costs, pinned, point)
+  require (every at: Int { is_on_top(nearby, at, point) == (pinned == at) })
+    or (pinned is none and every at, cost in costs {
+      if is_on_top(nearby, at, point) { cost == 0.0 } else { cost > 0.0 }
+    })
 
   claim goes_by_drawing(choice, layout.places, point)
 
   reach_keeps_first_drawn(layout.places, point)
   if nearby.find_where(place => place.target.bounds.is_drawn_at(point)) is some(at) {
-    prove is_first_lowest(costs, at)
+    prove is_on_top(nearby, at, point)
+    prove pinned == at or (pinned is none and is_first_lowest(costs, at))
     prove identical(first_drawn_at(nearby, point), some(nearby[at]))
   }
 }
@@ -59,17 +68,19 @@ proof fn reach_keeps_first_drawn(places: [Place], point: Point) {
   )
 }
 
-// Outside the centers, the lowest cost wins, and a tie goes to the earlier place.
+// Outside the centers, the lowest cost wins unless the tap is pinned, and a tie goes to the earlier
+// place.
 pub spec fn favors_lowest_cost(
   choice: Choice,
   places: [Place],
   costs: [F64],
+  pinned: Size?,
   point: Point,
 ) -> Bool {
   costs.size == places.size
     and if every place in places { not place.center.contains(point) } {
       every at, place in places {
-        if is_first_lowest(costs, at) { choice.goes_to(place) }
+        if pinned == at or (pinned is none and is_first_lowest(costs, at)) { choice.goes_to(place) }
       }
     }
 }

@@ -46,6 +46,14 @@ pub fn Profile.evidence_for(self, key: Key) -> Evidence { @evidence.get(key) els
 
 pub fn Profile.zone_evidence(self, key: ZoneKey) -> Evidence { @zones.get(key) else Evidence {} }
 
+// Whether any tap of this hand has taught a target or a zone.
+pub fn Profile.has_taps_of(self, hand: Hand) -> Bool {
+  claim if @knows_nothing_of(hand) { not result }
+
+  @evidence.any((key, evidence) => key.hand == hand and evidence.taps > 0)
+    or @zones.any((key, evidence) => key.hand == hand and evidence.taps > 0)
+}
+
 pub fn Profile.learn(edit self, lessons: [Lesson], memory: Memory) {
   claim every key: Key {
     @has_gained(old self, key, lessons.count(lesson => lesson.key == key))

@@ -11,6 +11,9 @@ import ./screen { Screen }
 // learned costs of two untaught keys part at their boundary, so neither kind swamps the other.
 const edge_steepness = 16.0
 
+// How many times as likely a target is for being expected.
+const expected_odds = 5.0
+
 // Returns a cost for each nearby place, which is its negative log likelihood, give or take a
 // constant.
 //
@@ -43,6 +46,19 @@ pub fn costs(
   })
 }
 
+// Lowers the cost of each place whose id is in the hint.
+pub fn with_hint(take plain: List<F64>, nearby: [Place], hint: [Text]) -> List<F64> {
+  require plain.size == nearby.size
+
+  claim result.size == nearby.size
+
+  // Favoring all of them favors none, and lowering every cost would only add rounding.
+  if hint.is_empty() or nearby.all(place => hint.has(place.target.id)) { return plain }
+  List.filled_by(nearby.size, at => {
+    if hint.has(nearby[at].target.id) { plain[at] - expected_odds.ln() } else { plain[at] }
+  })
+}
+
 fn drawn_costs(nearby: [Place], point: Point) -> List<F64> {
   claim result.size == nearby.size
   claim every at, cost in result {
@@ -55,7 +71,7 @@ fn drawn_costs(nearby: [Place], point: Point) -> List<F64> {
   drawn
 }
 
-fn topmost(places: [Place], point: Point) -> Size? {
+pub fn topmost(places: [Place], point: Point) -> Size? {
   claim every at: Int { is_on_top(places, at, point) == (result == at) }
 
   for at, place in places {
