@@ -165,10 +165,17 @@ fn Learner.choose_among(self, nearby: [Place], point: Point, hand: Hand, hint: [
   decided
 }
 
-// Reports a tap, and says what it selects.
-pub fn Learner.tap(edit self, point: Point, now: Duration, hand: Hand = :unknown) -> Tap {
+// Reports a tap, and says what it selects. `hint` has the ids of the targets that are expected, as
+// for `choose`.
+pub fn Learner.tap(
+  edit self,
+  point: Point,
+  now: Duration,
+  hand: Hand = :unknown,
+  hint: [Text] = [],
+) -> Tap {
   claim is_safe(result.choice, @layout, point)
-  claim is_likeliest(result.choice, @profile, @layout, @screen, point, hand, [])
+  claim is_likeliest(result.choice, @profile, @layout, @screen, point, hand, hint)
   claim if @profile.knows_nothing_of(hand) { goes_by_drawing(result.choice, @layout.places, point) }
   claim if result.choice.selected is some(selected) {
     any place in @layout.places {
@@ -192,7 +199,7 @@ pub fn Learner.tap(edit self, point: Point, now: Duration, hand: Hand = :unknown
 
   @settle(now)
   nearby = @layout.near(point)
-  choice = @choose_among(nearby, point, hand, [])
+  choice = @choose_among(nearby, point, hand, hint)
   place = choice.selected.map(selected => {
     @layout.place(selected.id) else panic("a selected target is in the layout")
   })

@@ -104,3 +104,42 @@ test "a disabled target is weighed like any other, but is never returned" {
   expect summary(learner.choose(on_row(41.0), :right, ["a"])) == "nothing, b 0.237"
   expect summary(learner.choose(on_row(39.0), :right, ["b"])) == "b 0.763"
 }
+
+// How many taps have taught a target for the right hand, and how many of them were corrections.
+fn counts(learner: Learner, id: Str) -> (Int, Int) {
+  habit = learner.habit(id, :right)
+  (habit.taps, habit.corrections)
+}
+
+test "a tap with a hint teaches the target that it selected" {
+  var learner = practiced()
+  expect learner.tap(on_row(41.0), 10s, :right, ["a"]).choice.selected?.id == "a"
+  learner.settle(20s)
+  expect counts(learner, "a") == (2, 0) and counts(learner, "b") == (1, 0)
+}
+
+test "a tap that a hint led astray is undone and corrected like any other" {
+  var learner = practiced()
+  slip = learner.tap(on_row(41.0), 10s, :right, ["a"])
+  expect learner.undo(slip.id, 11s)
+  expect learner.tap(on_row(55.0), 12s, :right).choice.selected?.id == "b"
+  learner.settle(20s)
+  expect counts(learner, "a") == (1, 0) and counts(learner, "b") == (3, 1)
+}
+
+test "a tap's hint isn't kept for the next tap, or saved" {
+  var hinted = practiced(), plain = practiced()
+  _ = hinted.tap(on_row(39.0), 10s, :right, ["a", "z"])
+  _ = plain.tap(on_row(39.0), 10s, :right)
+  expect hinted.tap(on_row(41.0), 11s, :right) == plain.tap(on_row(41.0), 11s, :right)
+  hinted.settle(20s)
+  plain.settle(20s)
+  expect hinted.save() == plain.save()
+}
+
+test "a hint moves the drawn edges once a hand's first tap can no longer be undone" {
+  var learner = Learner(row("ab"))
+  _ = learner.tap(on_row(20.0), 0s, :right)
+  (now, id) = each((3s, "b"), (3001ms, "a"))
+  expect learner.tap(on_row(41.0), now, :right, ["a"]).choice.selected?.id == id
+}
