@@ -76,7 +76,18 @@ table Pause | ms: Int {
 
 // `undo` counts back from the latest tap. `mark` makes one key one-off, or none.
 type Action = tap(Spot, Hand) | undo(u8) | toggle_b | show(Screen) | mark(u8) | resize(Display)
-data Step { pause: Pause, action: Action }
+
+// The low bits of `expected` say which keys are in a tap's hint. The model never sees a hint.
+data Step { pause: Pause, action: Action, expected: u8 = 0 }
+
+fn Step.hint(self) -> List<Text> {
+  var hint = List<Text>()
+  for bit, id in ["a", "b", "c", "undo"] {
+    if ((@expected >> bit) & 1) == 1 { hint.push(id) }
+  }
+
+  hint
+}
 
 data ModelTap {
   id: TapId,
@@ -225,7 +236,7 @@ fn play(steps: [Step]) -> Learner {
     now += step.pause.ms
     match step.action {
       :tap(x, hand) => {
-        tap = learner.tap(on_row(F64(x)), 1ms * now, hand)
+        tap = learner.tap(on_row(F64(x)), 1ms * now, hand, step.hint())
         selected = tap.choice.selected?.id
         expect model.taps.all(earlier => earlier.id != tap.id)
         for id in letters {
@@ -287,7 +298,7 @@ test "each tap teaches what the model says, when the model says" (steps: List<St
 test "the same holds in a long session with many corrections" {
   set_time_limit(120s)
   var rng = random.new(each(0..10))
-  does_screen_change = each(false, true)
+  (does_screen_change, has_hints) = each((false, false), (true, false), (true, true))
   steps = List.filled_by(1000, _ => {
     pause = Pause.all[rng.weighted([4.0, 3.0, 1.0]) else panic("the weights are positive")]
     if does_screen_change and rng.chance(0.2) {
@@ -300,7 +311,7 @@ test "the same holds in a long session with many corrections" {
       else => :tap(rng.between(-10, 150), :right)
     }
 
-    Step { pause, action }
+    Step { pause, action, expected: if has_hints { u8(rng.below(16)) } else { 0 } }
   })
 
   var learner = play(steps)

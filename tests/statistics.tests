@@ -194,7 +194,7 @@ fn Model.distance_to_showing(self, target: Target, point: Point) -> F64 {
 data Rated { target: Target, likelihood: F64, cost: F64 }
 
 // The targets within reach of a tap, with the likeliest first.
-fn Model.rate(self, point: Point, hand: Hand) -> List<Rated> {
+fn Model.rate(self, point: Point, hand: Hand, hint: [Text]) -> List<Rated> {
   nearby = @targets.filter(
     target => is_within(target.bounds, point, 1.0, @settings.reach * shorter_side(target.bounds))
   )
@@ -217,23 +217,40 @@ fn Model.rate(self, point: Point, hand: Hand) -> List<Rated> {
     trust * learned + (1.0 - trust) * 16.0 * @distance_to_showing(target, point) / unit
   })
 
+  odds = nearby.map(target => if hint.has(target.id) { 5.0 } else { 1.0 })
+  weights =
+    List.filled_by(nearby.size, at => { odds[at] / costs.sum(cost => (costs[at] - cost).exp()) })
+
   rated = List.filled_by(nearby.size, at => Rated {
     target: nearby[at],
-    likelihood: 1.0 / costs.sum(cost => (costs[at] - cost).exp()),
-    cost: costs[at],
+    likelihood: weights[at] / weights.sum(),
+    cost: costs[at] - odds[at].ln(),
   })
 
   rated.sorted_by(each => each.cost)
 }
 
-fn expect_same_choice(learner: Learner, model: Model, point: Point, hand: Hand) {
-  choice = learner.choose(point, hand)
-  rated = model.rate(point, hand)
+// A tap on a one-off target teaches nothing if the target is too large for its zone.
+fn Model.has_learned_of(self, hand: Hand) -> Bool {
+  @targets.any(target => {
+    teaches_zone =
+      @screen is some(screen) and Axis.all.any(axis => not is_long(screen, target.bounds, axis))
+
+    (teaches_zone or not target.is_one_off)
+      and @accepted.any(tap => tap.target == target.id and tap.hand == hand)
+  })
+}
+
+fn expect_same_choice(learner: Learner, model: Model, point: Point, hand: Hand, hint: [Text]) {
+  choice = learner.choose(point, hand, hint)
+  rated = model.rate(point, hand, hint)
   protected = rated.first_where(
     each => is_within(each.target.bounds, point, model.settings.protected_fraction, 0.0)
   )
 
-  winner = protected else rated.first() else {
+  top = model.targets.first_where(target => is_within(target.bounds, point, 1.0, 0.0))
+  drawn = rated.first_where(each => each.target.id == top?.id and not model.has_learned_of(hand))
+  winner = protected else drawn else rated.first() else {
     expect choice.selected is none and choice.runners_up.is_empty() and not choice.is_close
     return
   }
@@ -283,6 +300,9 @@ fn any_screen(edit rng: Rng) -> Rect {
   }
 }
 
+// It may be empty, repeat an id, or have one that the layout lacks.
+fn any_hint(edit rng: Rng) -> List<Text> { List.filled_by(rng.below(7), _ => "{rng.below(10)}") }
+
 test "habits and choices are what the plain model says" (seed: u64) {
   set_time_limit(120s)
   var rng = random.new(seed)
@@ -299,10 +319,14 @@ test "habits and choices are what the plain model says" (seed: u64) {
     // One hand does most of the tapping, so that it reaches the limit on what's borrowed.
     hand = if rng.chance(0.8) { Hand.right } else { Hand.all[rng.below(3)] }
     point = somewhere_near(edit rng, targets)
-    if step % 8 == 0 { expect_same_choice(learner, model, point, hand) }
+    hint = any_hint(edit rng)
+    if step % 8 == 0 {
+      expect_same_choice(learner, model, point, hand, [])
+      expect_same_choice(learner, model, point, hand, hint)
+    }
 
-    foreseen = learner.choose(point, hand)
-    expect learner.tap(point, 10s * step, hand).choice == foreseen
+    foreseen = learner.choose(point, hand, hint)
+    expect learner.tap(point, 10s * step, hand, hint).choice == foreseen
     learner.settle(10s * step + 5s)
     if foreseen.selected is some(selected) {
       model.accepted.push(Accepted { target: selected.id, hand, point })
