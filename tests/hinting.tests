@@ -1,7 +1,8 @@
 // Hints, which say which targets are expected.
 
-import aim { Choice, Learner, Point, Target }
-import ./helpers { key, on_phone, on_row, one_off, row }
+import aim { Choice, Learner, Point, Settings, Target }
+import random { Rng }
+import ./helpers { key, on_phone, on_row, one_off, row, scattered, somewhere_near }
 
 // There's a gap from 40 to 50.
 const apart: List<Target> = [key("a", 0.0), key("b", 50.0)]
@@ -142,4 +143,38 @@ test "a hint moves the drawn edges once a hand's first tap can no longer be undo
   _ = learner.tap(on_row(20.0), 0s, :right)
   (now, id) = each((3s, "b"), (3001ms, "a"))
   expect learner.tap(on_row(41.0), now, :right, ["a"]).choice.selected?.id == id
+}
+
+// Scattered targets have their edges at multiples of 10, so these points are often on an edge or
+// midway between two, where targets tie.
+fn on_grid(edit rng: Rng, targets: [Target]) -> Point {
+  point = somewhere_near(edit rng, targets)
+  Point { x: 5.0 * (point.x / 5.0).round(), y: 5.0 * (point.y / 5.0).round() }
+}
+
+test "expecting a target never takes a tap from it, and only the set of known ids matters" (
+  seed: u64,
+) {
+  set_time_limit(120s)
+  var rng = random.new(seed)
+  settings = Settings { protected_fraction: 0.1, reach: 2.0 }
+  targets = scattered(edit rng, settings)
+  ids = targets.map(target => target.id)
+  var learner = on_phone(targets, settings)
+  for step in 0..each(0, 1, 30) {
+    _ = learner.tap(somewhere_near(edit rng, targets), 1s * step)
+  }
+
+  learner.settle(1h)
+  for _ in 0..20 {
+    point = on_grid(edit rng, targets)
+    hint = ids.filter(_ => rng.chance(0.4))
+    choice = learner.choose(point, hint: hint)
+    expect learner.choose(point, hint: hint.reversed() + ["absent"] + hint) == choice
+    expect learner.choose(point, hint: ids) == learner.choose(point)
+    expect learner.choose(point, hint: ["absent"]) == learner.choose(point)
+    if choice.selected is some(selected) {
+      expect learner.choose(point, hint: hint + [selected.id]).selected?.id == selected.id
+    }
+  }
 }
