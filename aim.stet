@@ -155,7 +155,7 @@ fn Learner.choose_among(self, nearby: [Place], point: Point, hand: Hand, hint: [
 
   // Until a hand has taught something, its tap selects the target that it's drawn on. The plain
   // costs see to that, but a hint could outweigh them.
-  needs_pin = not hint.is_empty() and not @profile.has_taps_of(hand)
+  needs_pin = not hint.is_empty() and not @profile.has_learned_of(hand)
   pinned = if needs_pin { scoring.topmost(nearby, point) } else { none }
   decided = decide(nearby, costs, pinned, point, @settings.close_ratio)
   prove if @profile.knows_nothing_of(hand) { goes_by_drawing(decided, @layout.places, point) } by {
@@ -174,6 +174,7 @@ pub fn Learner.tap(
   hand: Hand = :unknown,
   hint: [Text] = [],
 ) -> Tap {
+  claim identical(result.choice, @choose(point, hand, hint))
   claim is_safe(result.choice, @layout, point)
   claim is_likeliest(result.choice, @profile, @layout, @screen, point, hand, hint)
   claim if @profile.knows_nothing_of(hand) { goes_by_drawing(result.choice, @layout.places, point) }
@@ -271,6 +272,51 @@ pub fn Learner.load(edit self, saved: Str) fails BadProfile {
   @profile = Profile.from_json(saved)
 }
 
+// With no hint, the whole answer comes from the plain costs.
+pub proof fn empty_hint_changes_nothing(learner: Learner, point: Point, hand: Hand) {
+  spec nearby = learner.layout.near(point)
+  spec plain = scoring.costs(learner.profile, learner.layout, learner.screen, nearby, point, hand)
+
+  claim identical(
+    learner.choose(point, hand, []),
+    decide(nearby, plain, none, point, learner.settings.close_ratio),
+  )
+}
+
+// If a tap would select a target, it still does once that target's id is added to the hint.
+pub proof fn expecting_keeps_tap(
+  learner: Learner,
+  point: Point,
+  hand: Hand,
+  hint: [Text],
+  wider: [Text],
+  id: Text,
+) {
+  require wider.has(id) and every other in hint { wider.has(other) }
+  require every other in wider { other == id or hint.has(other) }
+
+  claim if learner.choose(point, hand, hint).selected?.id == id {
+    learner.choose(point, hand, wider).selected?.id == id
+  }
+
+  nearby = learner.layout.near(point)
+  plain = scoring.costs(learner.profile, learner.layout, learner.screen, nearby, point, hand)
+  before = scoring.with_hint(plain, nearby, hint)
+  after = scoring.with_hint(plain, nearby, wider)
+  pinned = if learner.profile.has_learned_of(hand) { none } else { scoring.topmost(nearby, point) }
+  first = learner.choose(point, hand, hint)
+  second = learner.choose(point, hand, wider)
+  prove if hint.is_empty() and pinned is some(top) { choice.is_first_lowest(plain, top) }
+  prove favors_lowest_cost(first, nearby, before, pinned, point)
+  prove favors_lowest_cost(second, nearby, after, pinned, point)
+  if choice.cheapest(before) is some(at) and nearby[at].target.id == id {
+    scoring.expecting_favors(plain, nearby, hint, wider, at)
+    choice.lowest_stays_lowest(before, after, at)
+  }
+
+  choice.winner_stays(first, second, learner.layout, before, after, pinned, point, id)
+}
+
 spec fn is_likeliest(
   choice: Choice,
   profile: Profile,
@@ -286,7 +332,7 @@ spec fn is_likeliest(
     return favors_lowest_cost(choice, nearby, plain, none, point)
   }
 
-  pinned = if profile.has_taps_of(hand) { none } else { scoring.topmost(nearby, point) }
+  pinned = if profile.has_learned_of(hand) { none } else { scoring.topmost(nearby, point) }
   favors_lowest_cost(choice, nearby, scoring.with_hint(plain, nearby, hint), pinned, point)
 }
 

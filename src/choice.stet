@@ -46,7 +46,7 @@ pub fn decide(
   protected = nearby.find_where(place => place.center.contains(point))
   winner = protected
     else pinned
-    else costs.find_min_by(cost => cost)
+    else cheapest(costs)
     else return Choice { selected: none, runners_up: [], is_close: false }
 
   likelihoods = likelihoods_of(costs)
@@ -78,6 +78,16 @@ pub fn decide(
     and runners_up.any(rival => rival.likelihood >= close_ratio * likelihoods[winner])
 
   Choice { selected, runners_up, is_close }
+}
+
+pub fn cheapest(costs: [F64]) -> Size? {
+  claim (result is none) == costs.is_empty()
+  claim if result is some(at) { at < costs.size and is_first_lowest(costs, at) }
+  claim every at: Int {
+    if is_first_lowest(costs, at) { result == at }
+  }
+
+  costs.find_min_by(cost => cost)
 }
 
 fn likelihoods_of(costs: [F64]) -> List<F64> {

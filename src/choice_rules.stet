@@ -85,9 +85,65 @@ pub spec fn favors_lowest_cost(
     }
 }
 
-spec fn is_first_lowest(costs: [F64], at: Int) -> Bool {
+// A NaN counts as higher than any number, so that some cost is always the first lowest.
+pub spec fn is_first_lowest(costs: [F64], at: Int) -> Bool {
+  opaque
+
   0 <= at < costs.size and every other, cost in costs {
-    if other < at { costs[at] < cost } else { costs[at] <= cost }
+    if cost.is_nan() {
+      not costs[at].is_nan() or at <= other
+    } else if other < at {
+      costs[at] < cost
+    } else {
+      costs[at] <= cost
+    }
+  }
+}
+
+// A place that costs least still does if its own cost falls, or if the others' rise.
+pub proof fn lowest_stays_lowest(before: [F64], after: [F64], at: Size) {
+  require before.size == after.size and is_first_lowest(before, at)
+  require every other, cost in before {
+    (cost.is_nan() and after[other].is_nan())
+      or if other == at { after[other] <= cost } else { after[other] >= cost }
+  }
+
+  claim is_first_lowest(after, at)
+}
+
+// A change of costs can only take a tap from a target that had the lowest cost and no longer does.
+pub proof fn winner_stays(
+  first: Choice,
+  second: Choice,
+  layout: Layout,
+  before: [F64],
+  after: [F64],
+  pinned: Size?,
+  point: Point,
+  id: Text,
+) {
+  spec nearby = layout.places.filter(place => place.reach.contains(point))
+
+  require is_safe(first, layout, point) and favors_lowest_cost(first, nearby, before, pinned, point)
+  require is_safe(second, layout, point)
+    and favors_lowest_cost(second, nearby, after, pinned, point)
+  require if pinned is some(at) { at < nearby.size }
+  require if cheapest(before) is some(at) and nearby[at].target.id == id {
+    is_first_lowest(after, at)
+  }
+
+  claim if first.selects(id) { second.selects(id) }
+
+  if not first.selects(id) { return }
+  prove are_distinct(nearby)
+  prove not nearby.is_empty()
+  if nearby.find_where(place => place.center.contains(point)) is some(at) {
+    prove first.goes_to(nearby[at]) and second.goes_to(nearby[at])
+  } else if pinned is some(at) {
+    prove first.goes_to(nearby[at]) and second.goes_to(nearby[at])
+  } else if cheapest(before) is some(at) {
+    prove first.goes_to(nearby[at])
+    prove second.goes_to(nearby[at])
   }
 }
 

@@ -39,7 +39,7 @@ pub fn estimate(
   target: Target,
   hand: Hand,
 ) -> Estimate {
-  claim if profile.knows_nothing_of(hand) { result.trust == 0.0 }
+  claim if not profile.has_learned_of(hand) { result.trust == 0.0 }
 
   own = profile.evidence_for(Key { target: target.id, hand })
   (borrowed_x, borrowed_y) = borrow(profile, layout, target, hand)
@@ -61,7 +61,7 @@ pub fn estimate(
 // Pools the evidence of a target's neighbors, for each axis. Nothing that's borrowed is stored, so
 // evidence can't be counted twice by being passed around.
 fn borrow(profile: Profile, layout: Layout, target: Target, hand: Hand) -> (Moments, Moments) {
-  claim if profile.knows_nothing_of(hand) { result.0.weight == 0.0 and result.1.weight == 0.0 }
+  claim if not profile.has_learned_of(hand) { result.0.weight == 0.0 and result.1.weight == 0.0 }
 
   area = target.bounds.area()
   radius = neighborhood * target.bounds.shorter_side()
@@ -101,7 +101,7 @@ fn consult_zones(
   bounds: Rect,
   hand: Hand,
 ) -> (Moments, Moments) {
-  claim if profile.knows_nothing_of(hand) { result.0.weight == 0.0 and result.1.weight == 0.0 }
+  claim if not profile.has_learned_of(hand) { result.0.weight == 0.0 and result.1.weight == 0.0 }
 
   current = screen else return (Moments {}, Moments {})
   var x = Moments {}, y = Moments {}

@@ -47,12 +47,17 @@ pub fn Profile.evidence_for(self, key: Key) -> Evidence { @evidence.get(key) els
 pub fn Profile.zone_evidence(self, key: ZoneKey) -> Evidence { @zones.get(key) else Evidence {} }
 
 // Whether any tap of this hand has taught a target or a zone.
-pub fn Profile.has_taps_of(self, hand: Hand) -> Bool {
+pub fn Profile.has_learned_of(self, hand: Hand) -> Bool {
   claim if @knows_nothing_of(hand) { not result }
+  claim result
+    == ((any key: Key { key.hand == hand and @evidence_for(key).has_taps() })
+      or any key: ZoneKey { key.hand == hand and @zone_evidence(key).has_taps() })
 
-  @evidence.any((key, evidence) => key.hand == hand and evidence.taps > 0)
-    or @zones.any((key, evidence) => key.hand == hand and evidence.taps > 0)
+  @evidence.any((key, evidence) => key.hand == hand and evidence.has_taps())
+    or @zones.any((key, evidence) => key.hand == hand and evidence.has_taps())
 }
+
+fn Evidence.has_taps(self) -> Bool { @taps != 0 or @x.weight != 0.0 or @y.weight != 0.0 }
 
 pub fn Profile.learn(edit self, lessons: [Lesson], memory: Memory) {
   claim every key: Key {

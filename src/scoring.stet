@@ -3,7 +3,7 @@
 
 import ./estimate { Estimate, estimate }
 import ./geometry { Point, Rect }
-import ./layout { Layout, Place, is_on_top }
+import ./layout { Layout, Place, are_distinct, is_on_top }
 import ./profile { Hand, Profile }
 import ./screen { Screen }
 
@@ -28,7 +28,7 @@ pub fn costs(
   hand: Hand,
 ) -> List<F64> {
   claim result.size == nearby.size
-  claim if profile.knows_nothing_of(hand) {
+  claim if not profile.has_learned_of(hand) {
     every at, cost in result {
       if is_on_top(nearby, at, point) { cost == 0.0 } else { cost > 0.0 }
     }
@@ -51,12 +51,55 @@ pub fn with_hint(take plain: List<F64>, nearby: [Place], hint: [Text]) -> List<F
   require plain.size == nearby.size
 
   claim result.size == nearby.size
+  claim every at, cost in old plain {
+    identical(result[at], if is_favored(nearby, hint, at) { cost - (5.0).ln() } else { cost })
+  }
 
   // Favoring all of them favors none, and lowering every cost would only add rounding.
   if hint.is_empty() or nearby.all(place => hint.has(place.target.id)) { return plain }
   List.filled_by(nearby.size, at => {
     if hint.has(nearby[at].target.id) { plain[at] - expected_odds.ln() } else { plain[at] }
   })
+}
+
+spec fn is_favored(nearby: [Place], hint: [Text], at: Int) -> Bool {
+  0 <= at < nearby.size
+    and hint.has(nearby[at].target.id)
+    and any other in nearby { not hint.has(other.target.id) }
+}
+
+// Adding a place's id to a hint never raises its cost, and never lowers another's.
+pub proof fn expecting_favors(
+  plain: List<F64>,
+  nearby: [Place],
+  hint: [Text],
+  wider: [Text],
+  at: Size,
+) {
+  require plain.size == nearby.size and at < nearby.size and are_distinct(nearby)
+  require wider.has(nearby[at].target.id) and every other in hint { wider.has(other) }
+  require every other in wider { other == nearby[at].target.id or hint.has(other) }
+
+  spec before = with_hint(plain, nearby, hint)
+  spec after = with_hint(plain, nearby, wider)
+
+  claim every other, cost in before {
+    (cost.is_nan() and after[other].is_nan())
+      or if other == at { after[other] <= cost } else { after[other] >= cost }
+  }
+
+  prove every other, place in nearby {
+    if other != at { hint.has(place.target.id) == wider.has(place.target.id) }
+  }
+
+  prove if is_favored(nearby, hint, at) { is_favored(nearby, wider, at) }
+  prove every other in 0..nearby.size {
+    if other != at and is_favored(nearby, wider, other) { is_favored(nearby, hint, other) }
+  }
+
+  prove every cost in plain {
+    if cost.is_nan() { (cost - (5.0).ln()).is_nan() } else { cost - (5.0).ln() <= cost }
+  }
 }
 
 fn drawn_costs(nearby: [Place], point: Point) -> List<F64> {
