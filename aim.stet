@@ -307,10 +307,10 @@ pub proof fn expecting_keeps_tap(
   first = learner.choose(point, hand, hint)
   second = learner.choose(point, hand, wider)
   prove if hint.is_empty() and pinned is some(top) { choice.is_first_lowest(plain, top) }
-  prove favors_lowest_cost(first, nearby, before, pinned, point)
-  prove favors_lowest_cost(second, nearby, after, pinned, point)
   if choice.cheapest(before) is some(at) and nearby[at].target.id == id {
     scoring.expecting_favors(plain, nearby, hint, wider, at)
+
+    // So the target still costs least.
     choice.lowest_stays_lowest(before, after, at)
   }
 

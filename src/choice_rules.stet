@@ -135,15 +135,13 @@ pub proof fn winner_stays(
   claim if first.selects(id) { second.selects(id) }
 
   if not first.selects(id) { return }
-  prove are_distinct(nearby)
-  prove not nearby.is_empty()
   if nearby.find_where(place => place.center.contains(point)) is some(at) {
     prove first.goes_to(nearby[at]) and second.goes_to(nearby[at])
   } else if pinned is some(at) {
     prove first.goes_to(nearby[at]) and second.goes_to(nearby[at])
   } else if cheapest(before) is some(at) {
-    prove first.goes_to(nearby[at])
-    prove second.goes_to(nearby[at])
+    // The first went by cost, so this is the target, and it costs least in the second too.
+    prove first.goes_to(nearby[at]) and second.goes_to(nearby[at])
   }
 }
 
