@@ -35,9 +35,9 @@ fn main() {
 | Call | What it does |
 |-|-|
 | `Learner(targets, settings)` | Starts learning one person's aim at a layout. It fails if ids repeat, bounds are out of range or two protected centers overlap. |
-| `tap(point, now, hand)` | Reports a tap. Returns its `id` and a `choice`, which has the `selected` target, the `runners_up` and `is_close`. Each target comes with a `likelihood`. |
+| `tap(point, now, hand, hint)` | Reports a tap. Returns its `id` and a `choice`, which has the `selected` target, the `runners_up` and `is_close`. Each target comes with a `likelihood`. |
 | `undo(id, now)` | Reports that a tap was undone, and returns whether that was in time. |
-| `choose(point, hand)` | Says what a tap would select, without learning from it. |
+| `choose(point, hand, hint)` | Says what a tap would select, without learning from it. |
 | `set_layout(targets)` | Replaces the targets, which are enabled as the list says. It fails as `Learner` does, and then changes nothing. |
 | `set_screen(bounds)` | Gives the screen's bounds, in the layout's units, so that its zones can learn. It refuses bounds that a target couldn't have, and then changes nothing. |
 | `set_enabled(id, is_enabled)` | Enables or disables a target. |
@@ -48,6 +48,7 @@ fn main() {
 
 - `now` is the time since any fixed moment, such as an input event's timestamp. The package reads no clock and no files.
 - `hand` is `:left`, `:right` or, if you leave it out, `:unknown`.
+- `hint` is optional, and lists the ids of the targets that you expect. See [Hints](#hints).
 - **Report every undo.** A miss that's left standing is taken to be what the person meant. If backspace or Undo is one of your targets, give it `is_undo_key: true`.
 - If one action undoes several taps, as deleting a word does, report them all with the same `now`, in any order. Otherwise the next tap is taken to replace the one that you reported last.
 - Nothing is selected if a tap is out of reach of every target, or was meant for a disabled one.
@@ -67,6 +68,40 @@ fn main() {
 A tap takes about 4 µs among 36 targets, and 0.5 ms among 10,000. Zones add about 0.5 µs. Checking a layout, as `Learner` and `set_layout` do, compares every pair of targets, which takes 0.2 s for 10,000.
 
 demo/main.stet puts a simulated typist at a keyboard, and their typos fall from about 8% to under 1%. Build it with `stet build demo/main.stet -o tmp/demo`, and run `tmp/demo`.
+
+## Hints
+If you know which targets are likely to come next, give their ids to `tap` or `choose`. Each then counts as five times as likely, so a tap just over its edge selects it.
+
+```stet
+import me/aim { Learner, Point, Rect, Target }
+
+fn key(id: Str, x: F64) -> Target {
+  Target { id, bounds: Rect { x, y: 0.0, width: 40.0, height: 40.0 } }
+}
+
+fn main() {
+  var learner = Learner([key("u", 0.0), key("i", 40.0)])
+
+  // A hint can move a tap off the key that it's drawn on once this hand has taught something.
+  _ = learner.tap(Point { x: 20.0, y: 20.0 }, 0s, :right)
+  _ = learner.tap(Point { x: 60.0, y: 20.0 }, 1s, :right)
+  learner.settle(10s)
+
+  // This is just over the edge of U.
+  point = Point { x: 41.0, y: 20.0 }
+  Console.print(learner.choose(point, :right).selected?.id else "nothing")  // i
+
+  // They've just typed Q, so the keyboard expects U.
+  tap = learner.tap(point, 10s, :right, hint: ["u"])
+  Console.print(tap.choice.selected?.id else "nothing")  // u
+}
+```
+
+- The likelihoods are scaled to add up to what they did before. The selection, the order of the runners-up and `is_close` go by them.
+- A hint never overrides a protected center, lengthens a reach or enables a target.
+- **Until something has been learned or loaded for a hand, its tap still selects the target that it's drawn on.** A hint then changes the likelihoods and `is_close`, but only decides a tap that's on no target.
+- Order and repeats make no difference, and ids that the layout lacks are ignored.
+- A hint is for that call alone, and is never saved. Its tap is undone, corrected and learned from like any other.
 
 ## Feeds and new targets
 Give the learner the screen's bounds, and it also learns a person's aim in each part of the screen, so a new target doesn't start from nothing. Mark the targets that won't come back with `is_one_off`, to keep their ids out of the saved profile.
@@ -110,7 +145,7 @@ fn main() {
 - A profile from a version without zones loads, and leaves them empty. Such a version can't load a profile that has any.
 
 ## What's proved
-These hold for every layout, setting and sequence of calls, including changes of layout or screen, whatever the zones have learned. They're about calls that return, since it isn't proved that none panics.
+These hold for every layout, setting, hint and sequence of calls, including changes of layout or screen, whatever the zones have learned. They're about calls that return, since it isn't proved that none panics.
 
 **Choosing**
 - A tap in an enabled target's protected center selects that target, whatever has been learned or loaded, and is never a close call.
@@ -118,8 +153,11 @@ These hold for every layout, setting and sequence of calls, including changes of
 - A disabled target is never returned, as the selection or as a runner-up. Nor is a target that the tap is out of reach of, or one that isn't in the layout now.
 - Every enabled target within reach is returned exactly once, and the runners-up are in order of their `likelihood`.
 - A tap within reach of a target selects something, unless a disabled target is within reach too.
-- Outside the centers, a tap goes to the target in reach that scores best for that hand, and a tie goes to the earlier one. If that target is disabled, nothing is selected. The scores themselves are only tested.
+- Outside the centers, a tap goes to the target in reach that scores best for that hand and hint, and a tie goes to the earlier one. The exception is a tap with a hint that the next rule keeps where it's drawn. If the winner is disabled, nothing is selected. The scores themselves are only tested.
 - Until something has been learned or loaded for a hand, in a target or a zone, its tap on a target goes to a target that it's drawn on, or to nothing if that one is disabled. Outside the centers, it's the first one listed.
+- `tap` gives the same answer as `choose` would, once the taps that were due have been learned from.
+- With no hint, or an empty one, the whole answer is worked out from the unhinted scores. That those are what they were before there were hints is only tested.
+- If a tap would select a target, it still does once that target's id is added to the hint.
 
 **Learning**
 - A tap is recorded for at most one target and one zone, at most once for each, and only after its undo window has passed. One that selects nothing is never recorded. Other targets consult those records, so the tap affects their offsets and spreads too.
@@ -137,8 +175,9 @@ These hold for every layout, setting and sequence of calls, including changes of
 - Both leave the settings, what has been learned, the held taps and their windows and pairings exactly as they were. Only `set_screen` changes the screen, and it leaves the layout alone.
 
 ## What's only tested
-- Which tap is paired with an undone one as its redo, and that a correction waits until that redo is accepted, by examples and against a plain model, with and without changes of layout, screen and one-off marks (tests/sessions.tests). Generated words are also deleted and retyped (tests/retyping.tests).
+- Which tap is paired with an undone one as its redo, and that a correction waits until that redo is accepted, by examples and against a plain model, with and without hints and changes of layout, screen and one-off marks (tests/sessions.tests). Generated words are also deleted and retyped (tests/retyping.tests).
 - The offsets, spreads, scores and likelihoods, the sharing among neighbors, what targets take from zones and the flag for close calls, by examples and against a plain model on generated layouts and settings (tests/statistics.tests). That includes what `habit` returns. What `zone_habit` returns is compared with the model of sessions.
+- That a hint makes a target five times as likely in what's reported, against the same model, and that order, repeats and unknown ids make no difference (tests/hinting.tests).
 - That a new learner splits a gap between targets down its middle, and that faint evidence moves no boundary far, even where targets overlap.
 - That learning helps simulated people, even on a list that scrolls after each tap, and on feeds whose targets are always new (tests/feeds.tests). It hasn't been tried on recordings of real ones.
 - That a saved profile loads as it was, and that one that's cut short or has impossible numbers is refused. There's no checksum, so other damage isn't noticed, and a missing number counts as 0.
