@@ -145,39 +145,46 @@ fn main() {
 - A profile from a version without zones loads, and leaves them empty. Such a version can't load a profile that has any.
 
 ## What's proved
-These hold for every layout, setting, hint and sequence of calls, including changes of layout or screen, whatever the zones have learned. They're about calls that return, since it isn't proved that none panics.
+These hold for every layout, screen, setting, hint and sequence of calls, whatever has been learned or loaded. They're about calls that return, since it isn't proved that none panics.
+
+Each target in reach of a tap gets a score, from its drawn shape and what has been learned. The scores, and the arithmetic that learns from a tap, are only tested. **So once a hand has taught something, a target is only sure of its protected center.** A tap anywhere else on it may go to any target in reach, and a large target reaches a long way.
 
 **Choosing**
-- A tap in an enabled target's protected center selects that target, whatever has been learned or loaded, and is never a close call.
-- A center lies inside its target and includes the target's midpoint. Centers and reaches have the sizes in the table above, give or take rounding.
-- A disabled target is never returned, as the selection or as a runner-up. Nor is a target that the tap is out of reach of, or one that isn't in the layout now.
-- Every enabled target within reach is returned exactly once, and the runners-up are in order of their `likelihood`.
+- A tap in an enabled target's protected center selects that target, and is never a close call.
+- A center lies inside its target and includes the target's midpoint. Centers and reaches have the sizes in the table of settings, give or take rounding.
+- The selection and the runners-up are just the enabled targets in the current layout that have the tap within reach, each once. The runners-up are in order of their `likelihood`.
 - A tap within reach of a target selects something, unless a disabled target is within reach too.
-- Outside the centers, a tap goes to the target in reach that scores best for that hand and hint, and a tie goes to the earlier one. The exception is a tap with a hint that the next rule keeps where it's drawn. If the winner is disabled, nothing is selected. The scores themselves are only tested.
-- Until something has been learned or loaded for a hand, in a target or a zone, its tap on a target goes to a target that it's drawn on, or to nothing if that one is disabled. Outside the centers, it's the first one listed.
-- `tap` gives the same answer as `choose` would, once the taps that were due have been learned from.
-- With no hint, or an empty one, the whole answer is worked out from the unhinted scores. That those are what they were before there were hints is only tested.
+- Until something has been learned or loaded for a hand, its tap on a target goes to a target that it's drawn on, whatever the hint says. Outside the centers, that's the first one listed.
+- Any other tap outside the centers goes to the target in reach that scores best for that hand and hint. A tie goes to the one listed first.
+- Under those last two rules, a tap that goes to a disabled target selects nothing.
+- `tap` gives the same answer as `settle` and then `choose` would.
+- With no hint, or an empty one, the scores are used as they are.
 - If a tap would select a target, it still does once that target's id is added to the hint.
 
 **Learning**
-- A tap is recorded for at most one target and one zone, at most once for each, and only after its undo window has passed. One that selects nothing is never recorded. Other targets consult those records, so the tap affects their offsets and spreads too.
-- A tap that isn't undone is recorded for the target that it selected, by the first `tap`, `undo` or `settle` after its window, unless that target was one-off at the time of the tap.
-- A tap that's undone in time is never recorded for the target that it selected. It can only be recorded for another if, in the layout at the time of the tap, it was within that one's reach and outside its own target's center. An undo is in time if it returns true, which it can't once any call's `now` has passed the tap's window.
-- What's recorded is the point that was reported, for the hand that was reported, under the `memory` that was set. It's measured from the target as that was at the time of the tap, wherever it has gone since. The arithmetic that averages it in is only tested.
-- When a tap is recorded for a target, or would be if that weren't one-off, it's also recorded for the zone that held the target's middle. That goes by the screen at the time of the tap, if there was one, and leaves out each direction where the target's side was too long. No other tap is recorded for a zone, so one that was undone in time only is as a correction. Which zone holds a point is only tested.
-- A tap adds an id to the profile only if it's recorded for that target, which it never is if the target was one-off at the time. Writing the profile as JSON is only tested.
+
+These rules go by the layout, the screen and the one-off marks as they were at the time of the tap.
+- A tap is recorded for at most one target and one zone, once for each, and only after its undo window has passed. Other targets consult those records, so it affects their offsets and spreads too.
+- A tap that selects nothing is never recorded.
+- A tap that isn't undone in time is recorded for the target that it selected, unless that's one-off. The first `tap`, `undo` or `settle` after its window does this.
+- An undo is in time if it returns true. It can't be once it, or any call since the tap, has had a `now` past the tap's window.
+- A tap that's undone in time is never recorded for the target that it selected. It can only be recorded as a correction, for another target that had it within reach, and only if it was outside the selected one's center. That corrections do get recorded is only tested.
+- What's recorded is where the tap landed, measured from the target, for the hand that was reported and under the `memory` that was set.
+- If there's a screen, a tap that's recorded for a target, or would be if that weren't one-off, is also recorded for the zone that holds the target's middle. That leaves out each direction in which the target is too long. No other tap is recorded for a zone. Which zone holds a point is only tested.
+- A tap only adds an id to the profile if it's recorded for that target, so it never adds a one-off target's id. Writing the profile as JSON is only tested.
 - A learner never gives out a tap id twice, and an undo never takes back a tap that has another id.
 - A `load` that fails changes nothing.
 
 **Changing the layout or the screen**
 - `set_layout` accepts just the lists that a new learner with the same settings would. The targets are then exactly those in the list, enabled as it says. A refusal changes nothing. Which error it gives is only tested.
 - `set_screen` accepts just the bounds that a target could have, and a refusal changes nothing.
-- Both leave the settings, what has been learned, the held taps and their windows and pairings exactly as they were. Only `set_screen` changes the screen, and it leaves the layout alone.
+- `set_layout` changes only the layout, and `set_screen` only the screen. Neither affects what has been learned, or the taps that can still be undone or corrected.
 
 ## What's only tested
 - Which tap is paired with an undone one as its redo, and that a correction waits until that redo is accepted, by examples and against a plain model, with and without hints and changes of layout, screen and one-off marks (tests/sessions.tests). Generated words are also deleted and retyped (tests/retyping.tests).
 - The offsets, spreads, scores and likelihoods, the sharing among neighbors, what targets take from zones and the flag for close calls, by examples and against a plain model on generated layouts and settings (tests/statistics.tests). That includes what `habit` returns. What `zone_habit` returns is compared with the model of sessions.
 - That a hint makes a target five times as likely in what's reported, against the same model, and that order, repeats and unknown ids make no difference (tests/hinting.tests).
+- That with no hint, the scores are what they were before there were hints.
 - That a new learner splits a gap between targets down its middle, and that faint evidence moves no boundary far, even where targets overlap.
 - That learning helps simulated people, even on a list that scrolls after each tap, and on feeds whose targets are always new (tests/feeds.tests). It hasn't been tried on recordings of real ones.
 - That a saved profile loads as it was, and that one that's cut short or has impossible numbers is refused. There's no checksum, so other damage isn't noticed, and a missing number counts as 0.
