@@ -65,3 +65,77 @@ The rest have a at (0, 0, 40, 40) and b at (40, 0, 40, 40).
 - Simulated people who aim true on a list and a keyboard, and 20,000 taps with one timestamp.
 
 I didn't try calling it from another language.
+
+## 2027-01-09, a second review, at 4b742c2
+This one looked at long use, uneven use and zones. Its cases are set up as the first review's are. I
+didn't retry that review's findings, and the code hasn't changed since.
+
+### Bugs, worst first
+
+**1. A few misses let an unused neighbor take a quarter of a busy button, and corrections don't win
+it back.**
+- Input: a is at (0, 0, 40, 40) and b at (40, 0, 40, 40). A round is 20 taps that are meant for a, at
+  y = 20 and x = 3, 5, 7 and so on up to 41, so only the last is off it. Make 20 rounds, with taps 5s
+  apart and no undo. Then make 100 more, with taps 10s apart. In those, undo each tap that selects b
+  1s later, and tap (20, 20) 1s after that. Settle, and choose at (35, 20).
+- Right answer: a. That tap is 5 inside it, and has been corrected to it 100 times in a row. SPEC.md
+  says that the boundaries shift to suit the person's aim, and learn from taps that are undone and
+  redone. README.md does say that a miss that's left standing is taken as meant, but the only taps
+  that were ever drawn on b were at x = 41.
+- What it did: it selected b at 0.659, as a close call. The wrong taps in a round grew from 1 to 6 by
+  round 15, which is every tap outside a's center on that side. There were still 6 in the last round,
+  when `habit` gave a 600 corrections.
+- How much: I simulated someone who aims true at the middle one of three such buttons, with a standard
+  deviation of 8, and never wants the others. As drawn, 1.3% of their taps miss. These are means of ten
+  runs, for taps 5,001 to 10,000:
+
+  | Misses that they correct | Wrong, with no screen | With the screen (0, 0, 360, 720) |
+  |-|-|-|
+  | None | 16.4% | 12.8% |
+  | 80%, as in the demo | 9.9% | 5.3% |
+  | 80%, and they want each neighbor 1% of the time | 3.3% | 2.8% |
+  | All | 1.4% | 1.3% |
+
+  Someone who corrected nothing for 2,000 taps, and then every miss for 8,000, still ended at 13%. On
+  a keyboard of 36 by 48 keys with English letter frequencies, a true typist with a deviation of 10
+  and no undos went from 6.4% wrong to 9.3%.
+
+**2. Perfect aim at one button makes a feed's photo lose its edge, and no correction mends it.**
+- Input: the screen is (0, 0, 360, 720), and ok is at (40, 580, 40, 40). Tap its middle 20 times, 5s
+  apart, and settle. Change to four one-off targets: photo at (0, 300, 360, 300), and three tiles of
+  120 by 120 under it, at y = 600 and x = 0, 120 and 240. Tap (40, 585), undo it 1s later, and tap
+  the photo's middle 1s after that. Do this 100 times, 10s apart.
+- Right answer: photo, from the first tap. It's 15 inside the photo, the person has never been off by
+  even 1, and no tile has been tapped. A new learner selects the photo, as rule 7 says.
+- What it did: it selected the first tile all 100 times, at 0.690, as a close call. The saved profile
+  was the same afterward. Without the one-off marks it went wrong twice, and then selected the photo.
+- How much: after 1,000 true taps on a keyboard in that part of the screen, about 5% of the photo's
+  area went to the tiles, up to 22 inside its edge.
+
+### For the owner to decide
+I saw each of these, and each follows from what README.md or NOTES.md says.
+- **Should a side that's long on a phone teach a zone on a large screen?** On (0, 0, 1920, 1080), press
+  a sidebar's row at (0, 100, 260, 32) on its label 20 times, at (80, 116) and (100, 116) by turns. Then
+  show reply at (400, 100, 40, 40) and delete at (440, 100, 40, 40). Reply's offset is 32 to the left,
+  and 31% of its area selects delete, including (424, 109).
+- **Should a tap on a wide row's middle line count as a miss?** With rows of 360 by 44 at y = 0, 44 and
+  88, tap (60, 22), undo it and tap (60, 66), as someone who's trying the options would. That's
+  recorded as a correction, since the row's center only starts at x = 90. After ten of those, the
+  first two rows have offsets of 16 and 18 upward.
+- **Should a shared edge go to the target that starts there?** With whole-number positions, the first
+  column of each target goes to the one before it. On a new learner with a and b as in bug 1 and a
+  disabled, (40, 20) selects nothing, where most toolkits would select b.
+
+### What else I tried, and found nothing wrong with
+- Adding the package to another project with `stet add`, and making every call above from there.
+- 300 random sessions of 300 taps, with overlaps, hints, undos, undo keys, and disabled and one-off
+  targets. No selection changed when I transposed, mirrored, scaled or moved everything, saved and
+  loaded into a new learner along the way, or added taps of the other hand.
+- A button between two disabled ones, whose boundaries didn't drift in 4,000 taps.
+- Profiles passed both ways between this version and the one before zones (229b998), which refuses one
+  that has zones, as README.md says. Added white space or a byte order mark loads. A count that's
+  written as `2.0` is refused.
+- 2,000 to 10,000 overlapping targets with every id in the hint, which took under 0.3 s to check and
+  20 ms a tap, and 50,000 taps held by an undo window of a day, which took 7 s in all.
+
+The package has no `export fn`, so there was nothing to call from another language.
