@@ -1,10 +1,7 @@
 # Notes
 
 ## Open questions
-- Should a hint move a tap off the target that it's drawn on before anything has been learned of its
-  hand? The ticket on hints says that a tap just over the edge of an expected target selects it, but
-  rule 7 forbids that, and the ticket doesn't name it. So rule 7 stands, and such a tap stays where
-  it's drawn. One learned tap of that hand, anywhere, ends this.
+None.
 
 ## Rules that must always hold
 These hold across any changes of layout or screen, whatever the zones have learned, and whatever a
@@ -18,7 +15,8 @@ tap's hint says.
 5. A tap that I undid in time never teaches the target that it wrongly selected, and teaches a zone
    only as a correction.
 6. A tap never selects a target that it's far from.
-7. Until something has been learned of a hand, its tap selects the target that it's drawn on.
+7. Until something has been learned of a hand, its tap selects the target that it's drawn on,
+   whatever the hint says.
 8. A tap only ever selects a target that's in the layout now.
 9. What a tap teaches doesn't depend on where its target went afterwards.
 10. A tap's id never undoes another tap.
