@@ -2,7 +2,9 @@
 
 pub module
 
-import ./src/choice { decide, favors_lowest_cost, free_places_win, goes_by_drawing, is_safe }
+import ./src/choice {
+  decide, favors_lowest_cost, free_places_win, goes_by_drawing, is_safe, names_nothing_far,
+}
 import ./src/estimate { estimate }
 import ./src/geometry
 import ./src/history { History, Touch, Windows }
@@ -137,6 +139,7 @@ pub fn Learner.set_enabled(edit self, id: Str, is_enabled: Bool) fails UnknownTa
 // expected, and counts as five times as likely for this call.
 pub fn Learner.choose(self, point: Point, hand: Hand = :unknown, hint: [Text] = []) -> Choice {
   claim is_safe(result, @layout, point)
+  claim names_nothing_far(result, @layout.places, point)
   claim is_likeliest(result, @profile, @layout, @screen, point, hand, hint)
   claim if @profile.knows_nothing_of(hand) { goes_by_drawing(result, @layout.places, point) }
 
@@ -147,6 +150,7 @@ fn Learner.choose_among(self, nearby: [Place], point: Point, hand: Hand, hint: [
   proved require identical(nearby, @layout.near(point))
 
   claim is_safe(result, @layout, point)
+  claim names_nothing_far(result, @layout.places, point)
   claim is_likeliest(result, @profile, @layout, @screen, point, hand, hint)
   claim if @profile.knows_nothing_of(hand) { goes_by_drawing(result, @layout.places, point) }
 
@@ -176,6 +180,7 @@ pub fn Learner.tap(
 ) -> Tap {
   claim identical(result.choice, @choose(point, hand, hint))
   claim is_safe(result.choice, @layout, point)
+  claim names_nothing_far(result.choice, @layout.places, point)
   claim is_likeliest(result.choice, @profile, @layout, @screen, point, hand, hint)
   claim if @profile.knows_nothing_of(hand) { goes_by_drawing(result.choice, @layout.places, point) }
   claim if result.choice.selected is some(selected) {

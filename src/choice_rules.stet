@@ -14,6 +14,17 @@ pub spec fn is_safe(choice: Choice, layout: Layout, point: Point) -> Bool {
     }
 }
 
+// A tap is never given a target that's farther away than any reach that the tap is within.
+pub spec fn names_nothing_far(choice: Choice, places: [Place], point: Point) -> Bool {
+  every named in places {
+    every other in places {
+      if choice.names(named.target.id) and other.reach.contains(point) {
+        named.target.bounds.is_within(point, other.margin)
+      }
+    }
+  }
+}
+
 // A tap that's on any target goes to one that it's on. Outside the centers, that's the earliest.
 pub spec fn goes_by_drawing(choice: Choice, places: [Place], point: Point) -> Bool {
   top = first_drawn_at(places, point) else return true

@@ -116,6 +116,11 @@ internal spec fn Rect.is_drawn_at(self, point: Point) -> Bool {
   @x <= point.x <= @x + @width and @y <= point.y <= @y + @height
 }
 
+// Whether a point is no farther than this past any edge.
+internal spec fn Rect.is_within(self, point: Point, margin: F64) -> Bool {
+  @x - margin <= point.x <= @x + @width + margin and @y - margin <= point.y <= @y + @height + margin
+}
+
 internal spec fn Rect.lies_between(self, inner: Area, outer: Area) -> Bool {
   outer.left <= @x <= inner.left <= inner.right <= @x + @width <= outer.right
     and outer.top <= @y <= inner.top <= inner.bottom <= @y + @height <= outer.bottom

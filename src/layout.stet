@@ -28,9 +28,9 @@ LayoutError is Shown {
   }
 }
 
-// A tap in `center` always goes to this target, and one outside `reach` never does. `showing`
-// has the parts of it that no earlier target is drawn over.
-pub data Place { target: Target, center: Area, reach: Area, showing: List<Area> }
+// A tap in `center` always goes to this target, and one outside `reach` never does. That goes
+// `margin` past each edge. `showing` has the parts of it that no earlier target is drawn over.
+pub data Place { target: Target, center: Area, reach: Area, margin: F64, showing: List<Area> }
 
 pub type Fraction = F64 where 0.0 < it < 1.0
 pub type Reach = F64 where 0.0 <= it <= 4.0
@@ -39,6 +39,16 @@ pub type Layout { pub readonly places: List<Place> }
   claim are_distinct(@places)
   claim every place in @places { place.reach.covers(place.center) }
   claim every place in @places { place.target.bounds.lies_between(place.center, place.reach) }
+  claim every place in @places { place.reaches_by_its_margin() }
+
+pub spec fn Place.reaches_by_its_margin(self) -> Bool {
+  Rect { x, y, width, height } = @target.bounds
+  0.0 <= @margin <= 4e9
+    and @reach.left == x - @margin
+    and @reach.top == y - @margin
+    and @reach.right == x + width + @margin
+    and @reach.bottom == y + height + @margin
+}
 
 // No two places share an id, or any point of their centers.
 pub spec fn are_distinct(places: [Place]) -> Bool {
@@ -61,7 +71,11 @@ pub fn Layout.new(targets: [Target], protected_fraction: Fraction, reach: Reach)
   claim if succeeds { result.is_made_of(targets, protected_fraction, reach) }
 
   var places = List<Place>()
-  for target in targets {
+  for done, target in targets {
+    invariant places.size == done
+    invariant every at, place in places { place.is_made_of(targets[at], protected_fraction, reach) }
+    invariant is_usable(targets[..done], protected_fraction)
+
     if not target.bounds.is_in_range() { fail LayoutError.bad_bounds(target.id) }
     center = target.bounds.middle(protected_fraction)
     for earlier in places {
@@ -74,7 +88,8 @@ pub fn Layout.new(targets: [Target], protected_fraction: Fraction, reach: Reach)
     }
 
     showing = uncovered(target.bounds.area(), places)
-    places.push(Place { target, center, reach: target.bounds.with_margin(reach), showing })
+    margin = reach * target.bounds.shorter_side()
+    places.push(Place { target, center, reach: target.bounds.with_margin(reach), margin, showing })
   }
 
   Layout { places }
@@ -100,13 +115,17 @@ pub spec fn is_usable(targets: [Target], fraction: F64) -> Bool {
 }
 
 pub spec fn Layout.is_made_of(self, targets: [Target], fraction: F64, reach: F64) -> Bool {
-  @places.size == targets.size and every at, place in @places {
-    identical(place.target, targets[at])
-      and identical(place.center, targets[at].bounds.middle(fraction))
-      and identical(place.reach, targets[at].bounds.with_margin(reach))
-      and place.center.is_center_of(targets[at].bounds, fraction)
-      and place.reach.is_reach_of(targets[at].bounds, reach)
-  }
+  @places.size == targets.size
+    and every at, place in @places { place.is_made_of(targets[at], fraction, reach) }
+}
+
+spec fn Place.is_made_of(self, target: Target, fraction: F64, reach: F64) -> Bool {
+  identical(@target, target)
+    and identical(@center, target.bounds.middle(fraction))
+    and identical(@reach, target.bounds.with_margin(reach))
+    and @center.is_center_of(target.bounds, fraction)
+    and @reach.is_reach_of(target.bounds, reach)
+    and identical(@margin, reach * min(target.bounds.width, target.bounds.height))
 }
 
 pub fn Layout.place(self, id: Str) -> read Place? {

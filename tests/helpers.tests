@@ -117,6 +117,9 @@ pub fn spot(x: F64, y: F64) -> Point { Point { x, y } }
 
 // The right hand taps each of these points in turn, 5s apart, and all the taps are accepted.
 pub fn tap_by_turns(edit learner: Learner, points: [Point], times: Int) {
-  for number in 0..times { _ = learner.tap(points[number % points.size], 5s * number, :right) }
+  for number in 0..times {
+    _ = learner.tap(points[number % points.size], 5s * number, :right)
+  }
+
   learner.settle(5s * times)
 }
