@@ -14,7 +14,7 @@ tap's hint says.
 4. A tap teaches nothing while it can still be undone.
 5. A tap that I undid in time never teaches the target that it wrongly selected, and teaches a zone
    only as a correction.
-6. A tap never selects a target that it's far from.
+6. A tap never selects a target that's farther away than the shortest reach that it's within.
 7. Until something has been learned of a hand, its tap selects the target that it's drawn on,
    whatever the hint says.
 8. A tap only ever selects a target that's in the layout now.
@@ -32,6 +32,8 @@ tap's hint says.
 - An undone tap is a correction if its redo selects another target, and it was within that target's
   reach and outside its own target's protected center. Other undone taps teach nothing. So a miss
   that's out of reach is never learned from, however often it's corrected.
+- A target's own reach decides whether a miss can be corrected to it, even if a smaller target kept
+  the tap from selecting it.
 - A miss is judged by the layout at the time of the miss. The redo's target must have been in that
   layout, enabled or not, and the correction teaches where the miss landed from it as it then was.
   Whether the redo is on an undo key goes by the layout at the time of the redo.
@@ -63,9 +65,10 @@ tap's hint says.
 - How often a target is tapped doesn't make it likelier.
 - A protected center includes its edges, and a tap there is never a close call. Its likelihoods are
   still the learned ones, weighed by any hint, so a runner-up's may be the highest.
-- A hint makes each expected target in reach five times as likely, and the likelihoods are scaled to
-  add up to 1 again. Disabled targets count in that, so expecting one can make a tap just over its
-  edge select nothing.
+- A reach is a rectangle, so "farther away" is measured across and down, and not on the diagonal.
+- A hint makes each expected target that a tap may go to five times as likely, and the likelihoods
+  are scaled to add up to 1 again. Disabled targets count in that, so expecting one can make a tap
+  just over its edge select nothing.
 - Where rule 7 keeps a tap from an expected target, only the selection is held. The likelihoods, the
   runners-up and the flag still go by the hint, so the call is close if a runner-up is likelier.
 - Targets may overlap, and the one listed first is on top, even if it's disabled. The boundary starts

@@ -51,6 +51,7 @@ fn main() {
 - `hint` is optional, and lists the ids of the targets that you expect. See [Hints](#hints).
 - **Report every undo.** A miss that's left standing is taken to be what the person meant. If backspace or Undo is one of your targets, give it `is_undo_key: true`.
 - If one action undoes several taps, as deleting a word does, report them all with the same `now`, in any order. Otherwise the next tap is taken to replace the one that you reported last.
+- Of the targets that have a tap within reach, enabled or not, take the shortest reach. The tap's *contenders* are those that would still have it within reach if theirs were that short. It can only select or list those, so a large target can't take a tap that's at a small one from far away.
 - Nothing is selected if a tap is out of reach of every target, or was meant for a disabled one.
 - Keep one learner for each person, and call `set_layout` when targets move, change size, come or go. It keeps all that has been learned, even for ids that the list lacks, and earlier taps can still be undone. A tap teaches where it landed on its target as that was at the time.
 - Targets are the same if their ids are, so give different targets different ids, even on different screens. A tap's `id` only means something to the learner that gave it out.
@@ -147,15 +148,16 @@ fn main() {
 ## What's proved
 These hold for every layout, screen, setting, hint and sequence of calls, whatever has been learned or loaded. They're about calls that return, since it isn't proved that none panics.
 
-Each target in reach of a tap gets a score, from its drawn shape and what has been learned. The scores, and the arithmetic that learns from a tap, are only tested. **So once a hand has taught something, a target is only sure of its protected center.** A tap anywhere else on it may go to any target in reach, and a large target reaches a long way.
+Each of a tap's contenders gets a score, from its drawn shape and what has been learned. The scores, and the arithmetic that learns from a tap, are only tested. **So once a hand has taught something, a target is only sure of its protected center.** A tap anywhere else on it may go to any contender.
 
 **Choosing**
 - A tap in an enabled target's protected center selects that target, and is never a close call.
 - A center lies inside its target and includes the target's midpoint. Centers and reaches have the sizes in the table of settings, give or take rounding.
-- The selection and the runners-up are just the enabled targets in the current layout that have the tap within reach, each once. The runners-up are in order of their `likelihood`.
+- A tap never selects or lists a target that's farther away, across or down, than any reach that the tap is within.
+- The selection and the runners-up are just the enabled contenders in the current layout, each once. The runners-up are in order of their `likelihood`.
 - A tap within reach of a target selects something, unless a disabled target is within reach too.
 - Until something has been learned or loaded for a hand, its tap on a target goes to a target that it's drawn on, whatever the hint says. Outside the centers, that's the first one listed.
-- Any other tap outside the centers goes to the target in reach that scores best for that hand and hint. A tie goes to the one listed first.
+- Any other tap outside the centers goes to the contender that scores best for that hand and hint. A tie goes to the one listed first.
 - Under those last two rules, a tap that goes to a disabled target selects nothing.
 - `tap` gives the same answer as `settle` and then `choose` would.
 - With no hint, or an empty one, the scores are used as they are.

@@ -8,7 +8,7 @@ import ./src/choice {
 import ./src/estimate { estimate }
 import ./src/geometry
 import ./src/history { History, Touch, Windows }
-import ./src/layout { Layout, Place, is_usable }
+import ./src/layout { Layout, is_usable }
 import ./src/profile { Evidence, Key, Profile, ZoneKey }
 import ./src/scoring
 import ./src/screen { Screen, can_be_screen }
@@ -143,17 +143,8 @@ pub fn Learner.choose(self, point: Point, hand: Hand = :unknown, hint: [Text] = 
   claim is_likeliest(result, @profile, @layout, @screen, point, hand, hint)
   claim if @profile.knows_nothing_of(hand) { goes_by_drawing(result, @layout.places, point) }
 
-  @choose_among(@layout.near(point), point, hand, hint)
-}
-
-fn Learner.choose_among(self, nearby: [Place], point: Point, hand: Hand, hint: [Text]) -> Choice {
-  proved require identical(nearby, @layout.near(point))
-
-  claim is_safe(result, @layout, point)
-  claim names_nothing_far(result, @layout.places, point)
-  claim is_likeliest(result, @profile, @layout, @screen, point, hand, hint)
-  claim if @profile.knows_nothing_of(hand) { goes_by_drawing(result, @layout.places, point) }
-
+  nearby = @layout.contenders(point)
+  proof choice.drawn_places_contend(@layout, point)
   plain = scoring.costs(@profile, @layout, @screen, nearby, point, hand)
   costs = scoring.with_hint(plain, nearby, hint)
 
@@ -204,13 +195,13 @@ pub fn Learner.tap(
   claim @learned_just_what_was_due(old self, now)
 
   @settle(now)
-  nearby = @layout.near(point)
-  choice = @choose_among(nearby, point, hand, hint)
+  choice = @choose(point, hand, hint)
   place = choice.selected.map(selected => {
     @layout.place(selected.id) else panic("a selected target is in the layout")
   })
 
-  Tap { id: @history.record(point, hand, now, place, nearby, @screen), choice }
+  // A miss can be corrected to any target that had it within reach, even one that didn't contend.
+  Tap { id: @history.record(point, hand, now, place, @layout.near(point), @screen), choice }
 }
 
 // Reports that a tap was undone. Returns false if that's too late to affect what's learned, or if
@@ -279,7 +270,7 @@ pub fn Learner.load(edit self, saved: Str) fails BadProfile {
 
 // With no hint, the whole answer comes from the plain costs.
 pub proof fn empty_hint_changes_nothing(learner: Learner, point: Point, hand: Hand) {
-  spec nearby = learner.layout.near(point)
+  spec nearby = learner.layout.contenders(point)
   spec plain = scoring.costs(learner.profile, learner.layout, learner.screen, nearby, point, hand)
 
   claim identical(
@@ -304,7 +295,7 @@ pub proof fn expecting_keeps_tap(
     learner.choose(point, hand, wider).selected?.id == id
   }
 
-  nearby = learner.layout.near(point)
+  nearby = learner.layout.contenders(point)
   plain = scoring.costs(learner.profile, learner.layout, learner.screen, nearby, point, hand)
   before = scoring.with_hint(plain, nearby, hint)
   after = scoring.with_hint(plain, nearby, wider)
@@ -331,7 +322,7 @@ spec fn is_likeliest(
   hand: Hand,
   hint: [Text],
 ) -> Bool {
-  nearby = layout.near(point)
+  nearby = layout.contenders(point)
   plain = scoring.costs(profile, layout, screen, nearby, point, hand)
   if hint.is_empty() {
     return favors_lowest_cost(choice, nearby, plain, none, point)

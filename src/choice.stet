@@ -3,15 +3,15 @@
 part choice_rules
 
 import ./geometry { Point }
-import ./layout { Layout, Place, are_distinct, is_on_top }
+import ./layout { Layout, Place, are_distinct, filter_twice, is_on_top }
 
-// The likelihoods of all the targets within reach of a tap, enabled or not, add up to 1.
+// The likelihoods of all a tap's contenders, enabled or not, add up to 1.
 pub data Candidate { id: Text, likelihood: F64 }
 
 pub data Choice {
   // This is none if no target is within reach, or if the tap was meant for a disabled one.
   selected: Candidate?,
-  // The other enabled targets within reach, with the likeliest first.
+  // The other enabled contenders, with the likeliest first.
   runners_up: List<Candidate>,
   // Whether the first runner-up is nearly as likely, or likelier. A tap in a protected center is
   // never close.

@@ -10,7 +10,8 @@ pub spec fn is_safe(choice: Choice, layout: Layout, point: Point) -> Bool {
     and choice.is_in_order()
     and choice.selects_if_it_can(layout.places, point)
     and every place in layout.places {
-      choice.names(place.target.id) == (place.target.is_enabled and place.reach.contains(point))
+      choice.names(place.target.id)
+        == (place.target.is_enabled and layout.is_contender(place, point))
     }
 }
 
@@ -50,7 +51,7 @@ pub proof fn free_places_win(
   pinned: Size?,
   point: Point,
 ) {
-  spec nearby = layout.places.filter(place => place.reach.contains(point))
+  spec nearby = layout.places.filter(place => layout.is_contender(place, point))
 
   require choice.honors_centers(layout.places, point)
   require favors_lowest_cost(choice, nearby, costs, pinned, point)
@@ -61,7 +62,7 @@ pub proof fn free_places_win(
 
   claim goes_by_drawing(choice, layout.places, point)
 
-  reach_keeps_first_drawn(layout.places, point)
+  drawn_places_contend(layout, point)
   if nearby.find_where(place => place.target.bounds.is_drawn_at(point)) is some(at) {
     prove is_on_top(nearby, at, point)
     prove pinned == at or (pinned is none and is_first_lowest(costs, at))
@@ -69,13 +70,33 @@ pub proof fn free_places_win(
   }
 }
 
-proof fn reach_keeps_first_drawn(places: [Place], point: Point) {
-  require every place in places { place.target.bounds.lies_between(place.center, place.reach) }
+pub proof fn drawn_places_contend(layout: Layout, point: Point) {
+  claim every place in layout.places {
+    if place.target.bounds.is_drawn_at(point) { layout.is_contender(place, point) }
+  }
+
   claim identical(
-    places
-      .filter(place => place.reach.contains(point))
+    layout.places
+      .filter(place => layout.is_contender(place, point))
       .filter(place => place.target.bounds.is_drawn_at(point)),
-    places.filter(place => place.target.bounds.is_drawn_at(point)),
+    layout.places.filter(place => place.target.bounds.is_drawn_at(point)),
+  )
+
+  prove every place in layout.places {
+    every other in layout.places {
+      if place.target.bounds.is_drawn_at(point) {
+        place.target.bounds.is_within(point, other.margin)
+      }
+    }
+  } by {
+    geometry.wider_margin_holds(place.target.bounds, point, 0.0, other.margin)
+  }
+
+  filter_twice(
+    layout.places,
+    place => layout.is_contender(place, point),
+    place => place.target.bounds.is_drawn_at(point),
+    place => place.target.bounds.is_drawn_at(point),
   )
 }
 
@@ -133,7 +154,7 @@ pub proof fn winner_stays(
   point: Point,
   id: Text,
 ) {
-  spec nearby = layout.places.filter(place => place.reach.contains(point))
+  spec nearby = layout.places.filter(place => layout.is_contender(place, point))
 
   require is_safe(first, layout, point) and favors_lowest_cost(first, nearby, before, pinned, point)
   require is_safe(second, layout, point)

@@ -26,7 +26,7 @@ internal fn Rect.relative(self, point: Point) -> Point {
   Point { x: (point.x - @x) / @width - 0.5, y: (point.y - @y) / @height - 0.5 }
 }
 
-internal fn Rect.area(self) -> Area { @grown(0.0, 0.0) }
+internal fn Rect.area(self) -> Area { @grown(0.0) }
 
 // The middle part, which has this fraction of the width and of the height.
 internal fn Rect.middle(self, fraction: F64) -> Area {
@@ -53,12 +53,16 @@ fn middle_part(start: F64, length: F64, fraction: F64) -> (F64, F64) {
 internal fn Rect.with_margin(self, multiple: F64) -> Area {
   claim if @is_in_range() and 0.0 <= multiple <= 4.0 { result.is_reach_of(self, multiple) }
 
-  margin = multiple * @shorter_side()
-  @grown(margin, margin)
+  @grown(multiple * @shorter_side())
 }
 
-fn Rect.grown(self, dx: F64, dy: F64) -> Area {
-  Area { left: @x - dx, top: @y - dy, right: @x + @width + dx, bottom: @y + @height + dy }
+internal fn Rect.grown(self, margin: F64) -> Area {
+  Area {
+    left: @x - margin,
+    top: @y - margin,
+    right: @x + @width + margin,
+    bottom: @y + @height + margin,
+  }
 }
 
 // A rectangle that's given by its edges, so that testing it involves no rounding. The edges are
@@ -119,6 +123,13 @@ internal spec fn Rect.is_drawn_at(self, point: Point) -> Bool {
 // Whether a point is no farther than this past any edge.
 internal spec fn Rect.is_within(self, point: Point, margin: F64) -> Bool {
   @x - margin <= point.x <= @x + @width + margin and @y - margin <= point.y <= @y + @height + margin
+}
+
+// Rounding never makes a wider margin take in less.
+internal proof fn wider_margin_holds(rect: Rect, point: Point, narrow: F64, wide: F64) {
+  require rect.is_in_range() and 0.0 <= narrow <= wide <= 4e9
+  claim if rect.is_within(point, narrow) { rect.is_within(point, wide) }
+  claim if rect.is_drawn_at(point) { rect.is_within(point, wide) }
 }
 
 internal spec fn Rect.lies_between(self, inner: Area, outer: Area) -> Bool {

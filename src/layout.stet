@@ -1,6 +1,6 @@
 // The targets on a screen, and the parts of it that learning can't take from them or give to them.
 
-import ./geometry { Area, Point, Rect }
+import ./geometry { Area, Point, Rect, wider_margin_holds }
 
 pub data Target {
   id: Text,
@@ -43,7 +43,8 @@ pub type Layout { pub readonly places: List<Place> }
 
 pub spec fn Place.reaches_by_its_margin(self) -> Bool {
   Rect { x, y, width, height } = @target.bounds
-  0.0 <= @margin <= 4e9
+  @target.bounds.is_in_range()
+    and 0.0 <= @margin <= 4e9
     and @reach.left == x - @margin
     and @reach.top == y - @margin
     and @reach.right == x + width + @margin
@@ -137,6 +138,65 @@ pub fn Layout.near(self, point: Point) -> List<Place> {
   claim identical(result, @places.filter(place => place.reach.contains(point)))
 
   @places.filter(place => place.reach.contains(point))
+}
+
+// The places that a tap may go to. Each has to have it within the shortest reach that it's in, so
+// that a large target can't take it from far away.
+pub fn Layout.contenders(self, point: Point) -> List<Place> {
+  claim are_distinct(result)
+  claim identical(result, @places.filter(place => @is_contender(place, point)))
+  claim result.is_empty() == @places.all(place => not place.reach.contains(point))
+
+  nearby = @near(point)
+  smallest = nearby.min_by(place => place.margin) else return []
+  shortest = smallest.margin
+  prove every other in @places {
+    if other.reach.contains(point) { shortest <= other.margin }
+  }
+
+  prove every place in @places {
+    every other in @places {
+      if other.reach.contains(point) and place.target.bounds.is_within(point, shortest) {
+        place.target.bounds.is_within(point, other.margin)
+      }
+    }
+  } by {
+    if other.reach.contains(point) {
+      wider_margin_holds(place.target.bounds, point, shortest, other.margin)
+    }
+  }
+
+  prove every place in @places {
+    @is_contender(place, point)
+      == (place.reach.contains(point) and place.target.bounds.grown(shortest).contains(point))
+  }
+
+  proof filter_twice(
+    @places,
+    place => place.reach.contains(point),
+    place => place.target.bounds.grown(shortest).contains(point),
+    place => @is_contender(place, point),
+  )
+  prove smallest.reach.contains(point) and smallest.reaches_by_its_margin()
+  prove smallest.target.bounds.grown(shortest).contains(point)
+
+  nearby.filter(place => place.target.bounds.grown(shortest).contains(point))
+}
+
+pub spec fn Layout.is_contender(self, place: Place, point: Point) -> Bool {
+  place.reach.contains(point) and every other in @places {
+    if other.reach.contains(point) { place.target.bounds.is_within(point, other.margin) }
+  }
+}
+
+pub proof fn filter_twice(
+  places: [Place],
+  first: fn(Place) -> Bool,
+  second: fn(Place) -> Bool,
+  both: fn(Place) -> Bool,
+) {
+  require every place in places { both(place) == (first(place) and second(place)) }
+  claim identical(places.filter(first).filter(second), places.filter(both))
 }
 
 pub data UnknownTarget { id: Text }

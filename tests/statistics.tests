@@ -193,13 +193,14 @@ fn Model.distance_to_showing(self, target: Target, point: Point) -> F64 {
 
 data Rated { target: Target, likelihood: F64, cost: F64 }
 
-// The targets within reach of a tap, with the likeliest first.
+// The targets within the shortest reach that a tap is in, with the likeliest first.
 fn Model.rate(self, point: Point, hand: Hand, hint: [Text]) -> List<Rated> {
-  nearby = @targets.filter(
+  in_reach = @targets.filter(
     target => is_within(target.bounds, point, 1.0, @settings.reach * shorter_side(target.bounds))
   )
 
-  unit = nearby.map(target => shorter_side(target.bounds)).min() else return []
+  unit = in_reach.map(target => shorter_side(target.bounds)).min() else return []
+  nearby = in_reach.filter(target => is_within(target.bounds, point, 1.0, @settings.reach * unit))
   var trust = 0.0
   for target in nearby {
     across = @curve(target, hand, :across)
