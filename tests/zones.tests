@@ -2,7 +2,8 @@
 
 import aim { BadScreen, Hand, Learner, NoScreen, Point, Rect, Settings, Target }
 import ./helpers {
-  box, correct_a_slip, expect_zone, key, on_phone, on_row, phone, reply_and_delete, zone_taps,
+  box, correct_a_slip, expect_zone, key, on_phone, on_row, phone, reply_and_delete, selected_at,
+  spot, tap_by_turns, zone_taps,
 }
 
 fn press(edit learner: Learner, x: F64, y: F64, now: Duration) {
@@ -87,6 +88,34 @@ test "a long side teaches a zone nothing in its direction" {
   expect ["row", "tile", "card"].all(id => learner.habit(id, :right).taps == 1)
   expect_zone(learner, 180.0, 360.0, taps: 2, offset: (6.0, 12.0))
   expect zone_taps(learner) == [0, 0, 0, 0, 2, 0, 0, 0, 0]
+}
+
+fn on_desktop(target: Target) -> Learner {
+  var learner = Learner([target])
+  learner.set_screen(Rect { x: 0.0, y: 0.0, width: 1920.0, height: 1080.0 })
+  learner
+}
+
+test "pressing a sidebar's label on a large screen doesn't give part of Reply to Delete" {
+  var learner = on_desktop(box("row", 0.0, 100.0, 260.0, 32.0))
+  tap_by_turns(edit learner, [spot(80.0, 116.0), spot(100.0, 116.0)], 20)
+  expect_zone(learner, 130.0, 116.0, taps: 20, offset: (0.0, 0.0))
+
+  learner.set_layout([key("reply", 400.0, 100.0), key("delete", 440.0, 100.0)])
+  expect learner.habit("reply", :right).offset == spot(0.0, 0.0)
+  expect selected_at(learner, each(spot(424.0, 109.0), spot(433.0, 120.0)), :right) == "reply"
+}
+
+test "a side teaches a zone until it's more than three times the other side" {
+  (length, along) = each((96.0, 10.0), (97.0, 0.0))
+  (target, point, offset) = each(
+    (box("row", 0.0, 100.0, length, 32.0), spot(58.0, 120.0), (along, 4.0)),
+    (box("column", 100.0, 0.0, 32.0, length), spot(120.0, 58.0), (4.0, along)),
+  )
+
+  var learner = on_desktop(target)
+  tap_by_turns(edit learner, [point], 1)
+  expect_zone(learner, point.x, point.y, taps: 1, offset: offset)
 }
 
 test "a wide screen has its own zones, and distances scale with the shorter side" {
