@@ -76,16 +76,19 @@ spec fn Pending.lesson_due(self, window: Duration, now: Duration) -> Lesson? {
 }
 
 // It also teaches the zone that held that target's middle, on the screen of the time, in each
-// direction where the target was no longer than a quarter of that screen's shorter side.
+// direction where the target was no longer than a quarter of that screen's shorter side, and no
+// longer than three of its other side.
 spec fn Touch.zone_lesson_due(self, meant: Rect) -> ZoneLesson? {
   screen = @screen else return none
   unit = min(screen.bounds.width, screen.bounds.height)
-  if meant.width > unit / 4.0 and meant.height > unit / 4.0 { return none }
+  is_wide = meant.width > unit / 4.0 or meant.width > 3.0 * meant.height
+  is_tall = meant.height > unit / 4.0 or meant.height > 3.0 * meant.width
+  if is_wide and is_tall { return none }
   middle = Point { x: meant.x + meant.width / 2.0, y: meant.y + meant.height / 2.0 }
   ZoneLesson {
     key: ZoneKey { zone: screen.zone_at(middle), hand: @hand },
-    x: if meant.width > unit / 4.0 { none } else { some((@point.x - middle.x) / unit) },
-    y: if meant.height > unit / 4.0 { none } else { some((@point.y - middle.y) / unit) },
+    x: if is_wide { none } else { some((@point.x - middle.x) / unit) },
+    y: if is_tall { none } else { some((@point.y - middle.y) / unit) },
   }
 }
 

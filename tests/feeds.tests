@@ -2,7 +2,7 @@
 
 import aim { Learner, Point, Target }
 import random { Rng }
-import ./helpers { box, on_phone, one_off }
+import ./helpers { between, box, on_phone, one_off }
 
 // One screen, the target that the person wants there, and where their tap lands.
 data Trial { targets: List<Target>, wanted: Size, point: Point }
@@ -20,8 +20,6 @@ fn percent_wrong(edit learner: Learner, next_trial: fn(Int) -> Trial) -> F64 {
   learner.settle(24h)
   F64(wrong) / 5.0
 }
-
-fn between(edit rng: Rng, low: F64, high: F64) -> F64 { low + (high - low) * rng.float() }
 
 // Ten touching one-off targets, which are 44 high.
 fn column(name: Str, x: F64, top: F64, width: F64) -> List<Target> {

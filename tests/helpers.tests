@@ -123,3 +123,23 @@ pub fn tap_by_turns(edit learner: Learner, points: [Point], times: Int) {
 
   learner.settle(5s * times)
 }
+
+pub fn between(edit rng: Rng, low: F64, high: F64) -> F64 { low + (high - low) * rng.float() }
+
+// One of the four ways that a layout can face, so that a test of rows covers columns too.
+pub data Facing { is_mirrored: Bool, is_transposed: Bool }
+
+pub fn any_facing(edit rng: Rng) -> Facing {
+  Facing { is_mirrored: rng.chance(0.5), is_transposed: rng.chance(0.5) }
+}
+
+// Mirroring keeps a point on the phone.
+pub fn Facing.spot(self, x: F64, y: F64) -> Point {
+  across = if @is_mirrored { 360.0 - x } else { x }
+  if @is_transposed { spot(y, across) } else { spot(across, y) }
+}
+
+pub fn Facing.box(self, id: Str, x: F64, y: F64, width: F64, height: F64) -> Target {
+  left = if @is_mirrored { 360.0 - x - width } else { x }
+  if @is_transposed { box(id, y, left, height, width) } else { box(id, left, y, width, height) }
+}

@@ -1,9 +1,10 @@
 // The screen, and what taps teach its zones.
 
 import aim { BadScreen, Hand, Learner, NoScreen, Point, Rect, Settings, Target }
+import random
 import ./helpers {
-  box, correct_a_slip, expect_zone, key, on_phone, on_row, phone, reply_and_delete, selected_at,
-  spot, tap_by_turns, zone_taps,
+  any_facing, between, box, correct_a_slip, expect_zone, key, on_phone, on_row, phone,
+  reply_and_delete, selected_at, spot, tap_by_turns, zone_taps,
 }
 
 fn press(edit learner: Learner, x: F64, y: F64, now: Duration) {
@@ -116,6 +117,23 @@ test "a side teaches a zone until it's more than three times the other side" {
   var learner = on_desktop(target)
   tap_by_turns(edit learner, [point], 1)
   expect_zone(learner, point.x, point.y, taps: 1, offset: offset)
+}
+
+test "on any screen, where I press along a long side gives a new button no offset" (seed: u64) {
+  var rng = random.new(seed)
+  facing = any_facing(edit rng)
+  height = F64(rng.between(8, 60))
+  width = height * between(edit rng, 3.01, 12.0)
+  var learner = Learner([facing.box("row", 0.0, 100.0, width, height)])
+  learner.set_screen(Rect {
+    ..phone,
+    width: between(edit rng, 200.0, 4000.0),
+    height: between(edit rng, 200.0, 4000.0),
+  })
+
+  tap_by_turns(edit learner, [facing.spot(width * rng.float(), 100.0 + height / 2.0)], 20)
+  learner.set_layout([facing.box("button", width / 2.0, 100.0, 40.0, 40.0)])
+  expect learner.habit("button", :right).offset == spot(0.0, 0.0)
 }
 
 test "a wide screen has its own zones, and distances scale with the shorter side" {
