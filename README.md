@@ -140,7 +140,8 @@ fn main() {
 - The screen is cut into equal zones, three by three. A point on a line belongs to the right or lower one, and a point off the screen to the nearest. Each hand has its own zones, and a second set for screens that are wider than tall.
 - Call `set_screen` when the screen turns or changes size. A change of layout keeps it. A tap made before there was a screen teaches no zone.
 - A tap that teaches a target also teaches the zone that held that target's middle at the time. The zone learns how far the tap landed from that middle, and its distances scale with the screen's shorter side.
-- A side that's longer than a quarter of the screen's shorter side teaches the zone nothing in that direction. If both sides are, the tap teaches no zone.
+- A side that's more than three times the target's other side, or longer than a quarter of the screen's shorter side, teaches the zone nothing in that direction. If both sides are too long, the tap teaches no zone.
+- **A label on a squarer target can still mislead a zone.** A press on a label that's off the target's middle looks like a miss, and moves the boundaries of new targets in that part of the screen until other taps outweigh it.
 - Each target consults the zones at and around its middle, and nearer ones count for more. Together they count for at most 16 taps.
 - A one-off target is selected, undone and corrected like any other. The mark at the time of the tap decides whether the tap is stored under its id. Whatever was already stored there stays, and is still used.
 - A profile from a version without zones loads, and leaves them empty. Such a version can't load a profile that has any.

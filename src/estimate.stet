@@ -1,7 +1,7 @@
 // Works out where a person's taps land when they aim at a target. Distances here are fractions of
 // that target's width or height, measured from its middle.
 
-import ./geometry { Point, Rect }
+import ./geometry { Axis, Point, Rect }
 import ./layout { Layout, Target }
 import ./moments { Moments }
 import ./profile { Hand, Key, Profile, ZoneKey }
@@ -108,18 +108,23 @@ fn consult_zones(
   for (zone, nearness) in current.zones_around(bounds.midpoint()) {
     evidence = profile.zone_evidence(ZoneKey { zone, hand })
     share = nearness * nearness
-    x = x.merged(lent_by_zone(evidence.x, share, current, bounds.width))
-    y = y.merged(lent_by_zone(evidence.y, share, current, bounds.height))
+    x = x.merged(lent_by_zone(evidence.x, share, current, bounds, :across))
+    y = y.merged(lent_by_zone(evidence.y, share, current, bounds, :down))
   }
 
   (x.capped(max_borrowed), y.capped(max_borrowed))
 }
 
-// A zone's evidence on one axis, as it applies to a side of this length.
-fn lent_by_zone(moments: Moments, share: F64, screen: Screen, side: F64) -> Moments {
-  scale = screen.unit() / side
+// A zone's evidence on one axis, as it applies to a target with these bounds.
+fn lent_by_zone(moments: Moments, share: F64, screen: Screen, bounds: Rect, axis: Axis) -> Moments {
+  scale = screen.unit() / bounds.side(axis)
 
   // People press anywhere along a wide row, however tightly their taps cluster on a button.
-  variance = if screen.is_long(side) { assumed.variance } else { moments.variance * scale * scale }
+  variance = if screen.is_too_long(bounds, axis) {
+    assumed.variance
+  } else {
+    moments.variance * scale * scale
+  }
+
   Moments { weight: moments.weight * share, mean: moments.mean * scale, variance }
 }

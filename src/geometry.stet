@@ -5,6 +5,12 @@ pub data Point { x: F64, y: F64 }
 // x and y are the corner that has the lowest coordinates, which is usually the top left.
 pub data Rect { x: F64, y: F64, width: F64, height: F64 }
 
+internal type Axis = across | down
+
+internal fn Axis.other(self) -> Axis {
+  if self is :across { :down } else { :across }
+}
+
 // Every distance is squared, and divided by a size. These limits keep that from overflowing.
 const max_coordinate = 1e9
 const min_size = 1e-6
@@ -18,6 +24,13 @@ internal fn Rect.is_in_range(self) -> Bool {
 }
 
 internal fn Rect.shorter_side(self) -> F64 { min(@width, @height) }
+
+internal fn Rect.side(self, axis: Axis) -> F64 {
+  if axis is :across { @width } else { @height }
+}
+
+// A row is long across, and a column is long down.
+internal fn Rect.is_long(self, axis: Axis) -> Bool { @side(axis) > 3.0 * @side(axis.other()) }
 
 internal fn Rect.midpoint(self) -> Point { Point { x: @x + @width / 2.0, y: @y + @height / 2.0 } }
 

@@ -37,8 +37,9 @@ fn Touch.lesson_for(self, target: Target) -> Lesson {
 fn Touch.zone_lesson_for(self, bounds: Rect) -> ZoneLesson? {
   screen = try @screen
   middle = bounds.midpoint()
-  x = if screen.is_long(bounds.width) { none } else { some((@point.x - middle.x) / screen.unit()) }
-  y = if screen.is_long(bounds.height) { none } else { some((@point.y - middle.y) / screen.unit()) }
+  unit = screen.unit()
+  x = if screen.is_too_long(bounds, :across) { none } else { some((@point.x - middle.x) / unit) }
+  y = if screen.is_too_long(bounds, :down) { none } else { some((@point.y - middle.y) / unit) }
   if x is none and y is none { return none }
   ZoneLesson { key: ZoneKey { zone: screen.zone_at(middle), hand: @hand }, x, y }
 }

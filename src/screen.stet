@@ -1,6 +1,6 @@
 // The screen, and the zones that it's cut into.
 
-import ./geometry { Point, Rect }
+import ./geometry { Axis, Point, Rect }
 
 // Counted from the left, or from the top.
 pub type Third = Int where 0 <= it <= 2
@@ -36,7 +36,9 @@ pub spec fn can_be_screen(bounds: Rect) -> Bool { bounds.is_in_range() }
 pub fn Screen.unit(self) -> F64 { @bounds.shorter_side() }
 
 // Where someone presses along a side that's this long says nothing about their aim.
-pub fn Screen.is_long(self, side: F64) -> Bool { side > @unit() / 4.0 }
+pub fn Screen.is_too_long(self, target: Rect, axis: Axis) -> Bool {
+  target.side(axis) > @unit() / 4.0 or target.is_long(axis)
+}
 
 fn Screen.is_landscape(self) -> Bool { @bounds.width > @bounds.height }
 

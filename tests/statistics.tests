@@ -97,7 +97,7 @@ fn in_zones(screen: Rect, rect: Rect, axis: Axis) -> F64 {
 }
 
 fn is_long(screen: Rect, rect: Rect, axis: Axis) -> Bool {
-  4.0 * length(rect, axis) > shorter_side(screen)
+  4.0 * length(rect, axis) > shorter_side(screen) or length(rect, axis) > 3.0 * shorter_side(rect)
 }
 
 // A zone is given by its middle, measured in zones.
