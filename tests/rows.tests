@@ -1,7 +1,8 @@
 // Where someone presses along a row, or down a column, says nothing about their aim.
 
-import aim { Learner, Target }
-import ./helpers { Facing, phone, selected_at, tap_by_turns }
+import aim { Learner, Rect, Settings, Target }
+import random { Rng }
+import ./helpers { Facing, any_facing, between, phone, selected_at, tap_by_turns }
 
 fn three_rows(facing: Facing) -> List<Target> {
   List.filled_by(3, at => facing.box("row{at}", 0.0, 44.0 * F64(at), 360.0, 44.0))
@@ -34,5 +35,50 @@ test "someone who lands low at one end of a row is helped all along it" {
   tap_by_turns(edit learner, [facing.spot(330.0, 82.0), facing.spot(330.0, 74.0)], 100)
   for x in [330.0, 30.0] {
     expect selected_at(learner, facing.spot(x, 90.0), :right) == "row1"
+  }
+}
+
+// Four touching rows of any shape, which all cover the span from 0 to `width`. Some go on further.
+fn any_rows(edit rng: Rng, width: F64) -> List<Rect> {
+  var rows = List<Rect>(), y = 0.0
+  for _ in 0..4 {
+    height = F64(rng.between(24, 60))
+    more = if rng.chance(0.3) { F64(rng.between(1, 100)) } else { 0.0 }
+    rows.push(Rect { x: 0.0, y, width: width + more, height })
+    y += height
+  }
+
+  rows
+}
+
+test "where I press along each row makes no difference to any choice among them" (seed: u64) {
+  set_time_limit(120s)
+  var rng = random.new(seed)
+  facing = any_facing(edit rng)
+  width = F64(rng.between(40, 360))
+  rows = any_rows(edit rng, width)
+  targets = List.filled_by(rows.size, at => {
+    facing.box("row{at}", 0.0, rows[at].y, rows[at].width, rows[at].height)
+  })
+
+  // A protected center would catch one person's taps and not the other's.
+  var centered = Learner(targets, Settings { protected_fraction: 1e-9 })
+  if rng.chance(0.5) { centered.set_screen(phone) }
+
+  // Both people land equally low, but the second has a favorite place on each row.
+  var habitual = copy centered
+  favorites = rows.map(_ => between(edit rng, 0.05, 0.95) * width)
+  low = between(edit rng, -12.0, 12.0)
+  used = rng.between(1, rows.size)
+  for number in 0..rng.below(80) {
+    at = rng.below(used)
+    y = rows[at].y + rows[at].height / 2.0 + low + 5.0 * rng.normal()
+    _ = centered.tap(facing.spot(width / 2.0, y), 5s * number, :right)
+    _ = habitual.tap(facing.spot(favorites[at], y), 5s * number, :right)
+  }
+
+  for _ in 0..20 {
+    point = facing.spot(width * rng.float(), rows.sum(row => row.height) * rng.float())
+    expect habitual.choose(point, :right) == centered.choose(point, :right)
   }
 }
