@@ -61,6 +61,9 @@ tap's hint says.
 - Along a side that's too long to teach a zone, a target takes the zones' offset but not their spread.
 - A disabled target's boundary is learned like any other, so a tap on its edge can come to select its
   neighbor. A tap that was meant for it still lists the enabled neighbors as runners-up.
+- Each pair of targets is weighed apart. Where someone presses along the edge that two targets share
+  doesn't move it, if either is over three times as long that way as the other way, or if they share
+  over 80% of the shorter one's side. Between other staggered targets, such as keys, it does.
 - A spread is never less than an eighth of its target's size.
 - How often a target is tapped doesn't make it likelier.
 - A protected center includes its edges, and a tap there is never a close call. Its likelihoods are

@@ -11,6 +11,10 @@ internal fn Axis.other(self) -> Axis {
   if self is :across { :down } else { :across }
 }
 
+internal fn Point.on(self, axis: Axis) -> F64 {
+  if axis is :across { @x } else { @y }
+}
+
 // Every distance is squared, and divided by a size. These limits keep that from overflowing.
 const max_coordinate = 1e9
 const min_size = 1e-6
@@ -24,6 +28,12 @@ internal fn Rect.is_in_range(self) -> Bool {
 }
 
 internal fn Rect.shorter_side(self) -> F64 { min(@width, @height) }
+
+internal fn Rect.start(self, axis: Axis) -> F64 {
+  if axis is :across { @x } else { @y }
+}
+
+internal fn Rect.end(self, axis: Axis) -> F64 { @start(axis) + @side(axis) }
 
 internal fn Rect.side(self, axis: Axis) -> F64 {
   if axis is :across { @width } else { @height }

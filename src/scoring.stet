@@ -1,8 +1,9 @@
 // Says how well each target explains a tap. Nothing here can override a protected center or select
 // a disabled target, since choice.stet has the last word.
 
+import ./boundary { Boundary, Contender }
 import ./estimate { Estimate, estimate }
-import ./geometry { Point, Rect }
+import ./geometry { Point }
 import ./layout { Layout, Place, are_distinct, is_on_top }
 import ./profile { Hand, Profile }
 import ./screen { Screen }
@@ -17,8 +18,8 @@ const expected_odds = 5.0
 // Returns a cost for each nearby place, which is its negative log likelihood, give or take a
 // constant.
 //
-// Bell curves alone would round off the corners of targets before anything was known of the person.
-// So a cost starts from the drawn shape, and moves over to the bell curve as evidence builds up.
+// A cost starts from the drawn shape, and moves over to the learned boundaries as evidence builds
+// up.
 pub fn costs(
   profile: Profile,
   layout: Layout,
@@ -38,12 +39,38 @@ pub fn costs(
 
   // All the targets share one trust and one unit, or their costs couldn't be compared.
   trust = estimates.map(learned => learned.trust).max() else return []
-  drawn = drawn_costs(nearby, point)
+  unit = nearby.map(place => place.target.bounds.shorter_side()).min() else return []
+  drawn = drawn_costs(nearby, point, unit)
   if trust == 0.0 { return drawn }
-  List.filled_by(nearby.size, at => {
-    learned = bell_curve_cost(nearby[at].target.bounds, estimates[at], point)
-    (1.0 - trust) * drawn[at] + trust * learned
-  })
+  learned = learned_costs(nearby, estimates, drawn, point, unit)
+  List.filled_by(nearby.size, at => (1.0 - trust) * drawn[at] + trust * learned[at])
+}
+
+// Each place costs as much as it trails the rival that leads it most, or 0 if none does.
+fn learned_costs(
+  nearby: [Place],
+  estimates: [Estimate],
+  drawn: [F64],
+  point: Point,
+  unit: F64,
+) -> List<F64> {
+  var learned = List.filled(nearby.size, 0.0)
+  for later in 0..nearby.size {
+    for earlier in 0..later {
+      (near, far) = if drawn[later] < drawn[earlier] { (later, earlier) } else { (earlier, later) }
+      boundary = Boundary {
+        near: Contender { place: nearby[near], learned: estimates[near] },
+        far: Contender { place: nearby[far], learned: estimates[far] },
+        unit,
+      }
+
+      lead = boundary.lead(point)
+      learned[near] = max(learned[near], -lead)
+      learned[far] = max(learned[far], lead)
+    }
+  }
+
+  learned
 }
 
 // Lowers the cost of each place whose id is in the hint.
@@ -102,13 +129,12 @@ pub proof fn expecting_favors(
   }
 }
 
-fn drawn_costs(nearby: [Place], point: Point) -> List<F64> {
+fn drawn_costs(nearby: [Place], point: Point, unit: F64) -> List<F64> {
   claim result.size == nearby.size
   claim every at, cost in result {
     if is_on_top(nearby, at, point) { cost == 0.0 } else { cost > 0.0 }
   }
 
-  unit = nearby.map(place => place.target.bounds.shorter_side()).min() else return []
   var drawn = nearby.map(place => cost_of_missing(place, point, unit))
   if topmost(nearby, point) is some(top) { drawn[top] = 0.0 }
   drawn
@@ -139,14 +165,4 @@ fn cost_of_missing(place: Place, point: Point, unit: F64) -> F64 {
   // A tiny distance can round to 0, which would tie with the target that the tap is really on.
   cost = edge_steepness * distance / unit
   if cost > 0.0 { cost } else { F64.smallest_normal() }
-}
-
-fn bell_curve_cost(bounds: Rect, learned: Estimate, point: Point) -> F64 {
-  miss = bounds.relative(point)
-  across = (miss.x - learned.offset.x) / learned.spread.x
-  down = (miss.y - learned.offset.y) / learned.spread.y
-
-  // A wider curve is lower everywhere near its peak.
-  footprint = learned.spread.x * bounds.width * learned.spread.y * bounds.height
-  (across * across + down * down) / 2.0 + footprint.ln()
 }

@@ -191,6 +191,54 @@ fn Model.distance_to_showing(self, target: Target, point: Point) -> F64 {
   distances.min() else (space_between(target.bounds, dot) + shorter_side(target.bounds))
 }
 
+data Rival { target: Target, across: Curve, down: Curve }
+
+fn Rival.curve(self, axis: Axis) -> Curve {
+  if axis is :across { @across } else { @down }
+}
+
+fn is_oblong(rect: Rect, axis: Axis) -> Bool { length(rect, axis) > 3.0 * shorter_side(rect) }
+
+// How much of the shorter of two sides lies alongside the other.
+fn alongside(a: Rect, b: Rect, axis: Axis) -> F64 {
+  (p, q) = (length(a, axis), length(b, axis))
+  apart = (start(a, axis) + p / 2.0 - start(b, axis) - q / 2.0).abs()
+  (((p + q) / 2.0 - apart) / min(p, q)).clamp(0.0, 1.0)
+}
+
+// The directions in which a tap can cross from one target to the other.
+fn crossings(a: Rect, b: Rect) -> List<Axis> {
+  least = min(alongside(a, b, :across), alongside(a, b, :down))
+  Axis.all.filter(axis => alongside(a, b, axis) == least)
+}
+
+// How much more one target costs than another, by what has been learned.
+fn trail(ours: Rival, theirs: Rival, point: Point, unit: F64) -> F64 {
+  (a, b) = (ours.target.bounds, theirs.target.bounds)
+  ways = crossings(a, b)
+  slopes = ways.map(axis => {
+    length(a, axis) / ours.curve(axis).spread * length(b, axis) / theirs.curve(axis).spread / unit
+  })
+
+  slope = slopes.min() else panic("there's a way across")
+  Axis.all.sum(axis => {
+    is_flat = not ways.has(axis)
+      and (alongside(a, b, axis) > 0.8 or is_oblong(a, axis) or is_oblong(b, axis))
+    costs = [ours, theirs].map(rival => {
+      Curve { offset, spread, .. } = rival.curve(axis)
+      from_middle = miss(rival.target.bounds, point, axis)
+      if is_flat {
+        size = length(rival.target.bounds, axis)
+        slope * max(from_middle.abs() - size / 2.0, 0.0) + size.ln()
+      } else {
+        ((from_middle - offset) / spread).powi(2) / 2.0 + spread.ln()
+      }
+    })
+
+    costs[0] - costs[1]
+  })
+}
+
 data Rated { target: Target, likelihood: F64, cost: F64 }
 
 // The targets within the shortest reach that a tap is in, with the likeliest first.
@@ -209,11 +257,18 @@ fn Model.rate(self, point: Point, hand: Hand, hint: [Text]) -> List<Rated> {
     trust = max(trust, (weight - 4.0) / weight)
   }
 
-  costs = nearby.map(target => {
-    learned = Axis.all.sum(axis => {
-      Curve { offset, spread, .. } = @curve(target, hand, axis)
-      ((miss(target.bounds, point, axis) - offset) / spread).powi(2) / 2.0 + spread.ln()
-    })
+  rivals = nearby.map(target => Rival {
+    target,
+    across: @curve(target, hand, :across),
+    down: @curve(target, hand, :down),
+  })
+
+  costs = rivals.map(rival => {
+    target = rival.target
+    var learned = 0.0
+    for other in rivals {
+      if other.target.id != target.id { learned = max(learned, trail(rival, other, point, unit)) }
+    }
 
     trust * learned + (1.0 - trust) * 16.0 * @distance_to_showing(target, point) / unit
   })

@@ -1,0 +1,80 @@
+// Weighs a tap between two targets, by what has been learned of the boundary between them. Each
+// pair is weighed apart, since a direction that tells two targets apart may say nothing about
+// another two.
+
+import ./estimate { Estimate }
+import ./geometry { Axis, Point, Rect }
+import ./layout { Place }
+
+// Targets are lined up if they share this much of the shorter one's side. Staggered keys share
+// less.
+const lined_up = 0.8
+
+// Shares of a side that are closer than this differ only by rounding.
+const rounding = 1e-6
+
+pub data Contender { place: read Place, learned: Estimate }
+
+// `near` is the one that the tap is drawn on, or nearer to. `unit` is the length that distances are
+// measured in.
+pub data Boundary { near: Contender, far: Contender, unit: F64 }
+
+// How much more `far` costs than `near`, so it's negative if the tap was likelier meant for `far`.
+pub fn Boundary.lead(self, point: Point) -> F64 {
+  steepness = @steepness()
+  Axis.all.sum(axis => {
+    if @ignores_curves(axis) {
+      @far.flat_cost(point, axis, steepness) - @near.flat_cost(point, axis, steepness)
+    } else {
+      @far.curve_cost(point, axis) - @near.curve_cost(point, axis)
+    }
+  })
+}
+
+// How much of the shorter one's side the targets share. It's negative if there's a gap.
+fn Boundary.overlap(self, axis: Axis) -> F64 {
+  (a, b) = (@near.bounds(), @far.bounds())
+  shared = min(a.end(axis), b.end(axis)) - max(a.start(axis), b.start(axis))
+  shared / min(a.side(axis), b.side(axis))
+}
+
+// The boundary between two rows runs across. One between targets that meet at a corner, or where
+// one lies inside the other, runs neither way.
+fn Boundary.runs_along(self, axis: Axis) -> Bool {
+  @overlap(axis) > max(@overlap(axis.other()), 0.0) + rounding
+}
+
+// Where someone presses along a row doesn't tell it from the row below, though it does help to tell
+// staggered keys apart.
+fn Boundary.ignores_curves(self, axis: Axis) -> Bool {
+  @runs_along(axis)
+    and (@overlap(axis) > lined_up or @near.bounds().is_long(axis) or @far.bounds().is_long(axis))
+}
+
+// What each unit of distance costs. It matches how fast two keys' curves part at their boundary.
+fn Boundary.steepness(self) -> F64 {
+  var variance = 0.0
+  for axis in Axis.all {
+    if @runs_along(axis) { continue }
+    variance = max(variance, @near.learned.spread.on(axis) * @far.learned.spread.on(axis))
+  }
+
+  1.0 / (variance * @unit)
+}
+
+fn Contender.bounds(self) -> Rect { @place.target.bounds }
+
+// The cost if taps are spread evenly along the side, and so more thinly along a longer one.
+fn Contender.flat_cost(self, point: Point, axis: Axis, steepness: F64) -> F64 {
+  past_edge = max(@bounds().start(axis) - point.on(axis), point.on(axis) - @bounds().end(axis))
+  steepness * max(past_edge, 0.0) + @bounds().side(axis).ln()
+}
+
+// The negative log of the target's bell curve.
+fn Contender.curve_cost(self, point: Point, axis: Axis) -> F64 {
+  spread = @learned.spread.on(axis)
+  deviations = (@bounds().relative(point).on(axis) - @learned.offset.on(axis)) / spread
+
+  // A wider curve is lower everywhere near its peak.
+  deviations * deviations / 2.0 + (spread * @bounds().side(axis)).ln()
+}
