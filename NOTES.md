@@ -64,6 +64,9 @@ tap's hint says.
 - Each pair of targets is weighed apart. Where someone presses along the edge that two targets share
   doesn't move it, if either is over three times as long that way as the other way, or if they share
   over 80% of the shorter one's side. Between other staggered targets, such as keys, it does.
+- Until both of two targets have taps of their own, the boundary between them is the drawn one, moved
+  by their offsets, and their spreads don't move it. A larger target's offset counts only where it's
+  farther from the smaller one's than half the difference in their sizes.
 - A spread is never less than an eighth of its target's size.
 - How often a target is tapped doesn't make it likelier.
 - A protected center includes its edges, and a tap there is never a close call. Its likelihoods are

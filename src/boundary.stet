@@ -20,8 +20,37 @@ pub data Contender { place: read Place, learned: Estimate }
 pub data Boundary { near: Contender, far: Contender, unit: F64 }
 
 // How much more `far` costs than `near`, so it's negative if the tap was likelier meant for `far`.
+//
+// Bell curves round off corners, and don't meet at the drawn edge of unequal targets. So they only
+// count once both targets have taps of their own. Until then, the drawn edge moves with the miss.
 pub fn Boundary.lead(self, point: Point) -> F64 {
   steepness = @steepness()
+  aimed_at = Point { x: point.x - @miss(:across), y: point.y - @miss(:down) }
+  by_edge = steepness * @nearer_by(aimed_at)
+  blend(by_edge, @lead_by_curves(point, steepness), @trust_in_curves())
+}
+
+fn blend(from: F64, to: F64, share: F64) -> F64 { (1.0 - share) * from + share * to }
+
+fn Boundary.nearer_by(self, point: Point) -> F64 {
+  @far.place.distance_to(point) - @near.place.distance_to(point)
+}
+
+// How far taps land from where they're aimed, in the layout's units. A larger target leaves room
+// for aiming off its middle, so within that room it goes by the smaller one's offset.
+fn Boundary.miss(self, axis: Axis) -> F64 {
+  if @runs_along(axis) { return 0.0 }
+  span = min(@near.bounds().side(axis), @far.bounds().side(axis))
+  at_near = @near.miss_nearest(@far.miss_nearest(0.0, axis, span), axis, span)
+  at_far = @far.miss_nearest(@near.miss_nearest(0.0, axis, span), axis, span)
+  (at_near + at_far) / 2.0
+}
+
+fn Boundary.trust_in_curves(self) -> F64 {
+  min(@near.learned.own_trust(), @far.learned.own_trust())
+}
+
+fn Boundary.lead_by_curves(self, point: Point, steepness: F64) -> F64 {
   Axis.all.sum(axis => {
     if @ignores_curves(axis) {
       @far.flat_cost(point, axis, steepness) - @near.flat_cost(point, axis, steepness)
@@ -63,6 +92,15 @@ fn Boundary.steepness(self) -> F64 {
 }
 
 fn Contender.bounds(self) -> Rect { @place.target.bounds }
+
+// The miss nearest to a guess that would explain the target's offset, if the person aims at the
+// middle of some part of it that's `span` long.
+fn Contender.miss_nearest(self, guess: F64, axis: Axis, span: F64) -> F64 {
+  side = @bounds().side(axis)
+  offset = @learned.offset.on(axis) * side
+  room = (side - span) / 2.0
+  guess.clamp(offset - room, offset + room)
+}
 
 // The cost if taps are spread evenly along the side, and so more thinly along a longer one.
 fn Contender.flat_cost(self, point: Point, axis: Axis, steepness: F64) -> F64 {

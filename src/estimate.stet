@@ -30,7 +30,12 @@ pub data Estimate {
   spread: Point,
   // How much of this comes from taps and not from what's assumed, from 0 to nearly 1.
   trust: F64,
+  // How many of the target's own taps are remembered.
+  own_weight: F64,
 }
+
+// How far a target's own taps have shown the shape of its curve, from 0 to nearly 1.
+pub fn Estimate.own_trust(self) -> F64 { @own_weight / (assumed.weight + @own_weight) }
 
 pub fn estimate(
   profile: Profile,
@@ -55,6 +60,7 @@ pub fn estimate(
     offset: Point { x: x.mean, y: y.mean },
     spread: Point { x: max(x.variance.sqrt(), min_spread), y: max(y.variance.sqrt(), min_spread) },
     trust: 1.0 - assumed.weight / weight,
+    own_weight: min(own.x.weight, own.y.weight),
   }
 }
 

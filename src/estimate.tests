@@ -21,6 +21,7 @@ const untaught = Estimate {
   offset: Point { x: 0.0, y: 0.0 },
   spread: Point { x: 0.25, y: 0.25 },
   trust: 0.0,
+  own_weight: 0.0,
 }
 
 expect estimate_of("a", Profile()) == untaught

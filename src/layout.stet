@@ -32,6 +32,15 @@ LayoutError is Shown {
 // `margin` past each edge. `showing` has the parts of it that no earlier target is drawn over.
 pub data Place { target: Target, center: Area, reach: Area, margin: F64, showing: List<Area> }
 
+// Only what shows of a target counts. Otherwise it would tie with one that's drawn over it, and the
+// faintest evidence would decide their whole overlap.
+pub fn Place.distance_to(self, point: Point) -> F64 {
+  // A target that's wholly hidden counts as a whole target farther away.
+  bounds = @target.bounds
+  @showing.map(piece => piece.distance_to(point)).min()
+    else (bounds.area().distance_to(point) + bounds.shorter_side())
+}
+
 pub type Fraction = F64 where 0.0 < it < 1.0
 pub type Reach = F64 where 0.0 <= it <= 4.0
 

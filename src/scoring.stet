@@ -152,17 +152,10 @@ pub fn topmost(places: [Place], point: Point) -> Size? {
   none
 }
 
-// Only what shows of a target counts. Otherwise it would tie with one that's drawn over it, and the
-// faintest evidence would decide their whole overlap.
 fn cost_of_missing(place: Place, point: Point, unit: F64) -> F64 {
   claim result > 0.0
 
-  // A target that's wholly hidden counts as a whole target farther away.
-  bounds = place.target.bounds
-  distance = place.showing.map(piece => piece.distance_to(point)).min()
-    else (bounds.area().distance_to(point) + bounds.shorter_side())
-
   // A tiny distance can round to 0, which would tie with the target that the tap is really on.
-  cost = edge_steepness * distance / unit
+  cost = edge_steepness * place.distance_to(point) / unit
   if cost > 0.0 { cost } else { F64.smallest_normal() }
 }

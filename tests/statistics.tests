@@ -51,7 +51,7 @@ fn limited(samples: [Sample], limit: F64) -> List<Sample> {
   samples.map(sample => Sample { ..sample, weight: sample.weight * scale })
 }
 
-data Curve { offset: F64, spread: F64, local_weight: F64, zone_weight: F64 }
+data Curve { offset: F64, spread: F64, own_weight: F64, local_weight: F64, zone_weight: F64 }
 
 data Accepted { target: Text, hand: Hand, point: Point }
 
@@ -155,7 +155,8 @@ fn Model.curve(self, target: Target, hand: Hand, axis: Axis) -> Curve {
   size = length(target.bounds, axis)
   assumed = scattered_around(0.0, 4.0, size)
   borrowed = limited(@targets.flat_map(other => @lent_samples(other, target, hand, axis)), 16.0)
-  local = assumed + borrowed + @own_samples(target, hand, axis)
+  own = @own_samples(target, hand, axis)
+  local = assumed + borrowed + own
   consulted = @consulted_samples(target, hand, axis)
   samples = local + consulted
   offset = mean_of(samples)
@@ -163,6 +164,7 @@ fn Model.curve(self, target: Target, hand: Hand, axis: Axis) -> Curve {
   Curve {
     offset,
     spread: max(variance.sqrt(), size / 8.0),
+    own_weight: weight_of(own),
     local_weight: weight_of(local),
     zone_weight: weight_of(consulted),
   }
@@ -212,8 +214,17 @@ fn crossings(a: Rect, b: Rect) -> List<Axis> {
   Axis.all.filter(axis => alongside(a, b, axis) == least)
 }
 
+// The smaller target's offset, moved halfway to the nearest that the larger one's allows.
+fn shared_miss(ours: Rival, theirs: Rival, axis: Axis) -> F64 {
+  (a, b) = (length(ours.target.bounds, axis), length(theirs.target.bounds, axis))
+  (small, large) = if a < b { (ours, theirs) } else { (theirs, ours) }
+  apart = large.curve(axis).offset - small.curve(axis).offset
+  unexplained = max(apart.abs() - (a - b).abs() / 2.0, 0.0)
+  small.curve(axis).offset + if apart < 0.0 { -unexplained / 2.0 } else { unexplained / 2.0 }
+}
+
 // How much more one target costs than another, by what has been learned.
-fn trail(ours: Rival, theirs: Rival, point: Point, unit: F64) -> F64 {
+fn Model.trail(self, ours: Rival, theirs: Rival, point: Point, unit: F64) -> F64 {
   (a, b) = (ours.target.bounds, theirs.target.bounds)
   ways = crossings(a, b)
   slopes = ways.map(axis => {
@@ -221,6 +232,20 @@ fn trail(ours: Rival, theirs: Rival, point: Point, unit: F64) -> F64 {
   })
 
   slope = slopes.min() else panic("there's a way across")
+  [x, y] = Axis.all.map(axis => {
+    coordinate(point, axis) - if ways.has(axis) { shared_miss(ours, theirs, axis) } else { 0.0 }
+  }) else panic("there are two axes")
+
+  farther = @distance_to_showing(ours.target, Point { x, y })
+    - @distance_to_showing(theirs.target, Point { x, y })
+  fewer_taps = min(ours.across.own_weight, theirs.across.own_weight)
+  by_curves = trail_by_curves(ours, theirs, point, slope)
+  (4.0 * slope * farther + fewer_taps * by_curves) / (4.0 + fewer_taps)
+}
+
+fn trail_by_curves(ours: Rival, theirs: Rival, point: Point, slope: F64) -> F64 {
+  (a, b) = (ours.target.bounds, theirs.target.bounds)
+  ways = crossings(a, b)
   Axis.all.sum(axis => {
     is_flat = not ways.has(axis)
       and (alongside(a, b, axis) > 0.8 or is_oblong(a, axis) or is_oblong(b, axis))
@@ -267,7 +292,7 @@ fn Model.rate(self, point: Point, hand: Hand, hint: [Text]) -> List<Rated> {
     target = rival.target
     var learned = 0.0
     for other in rivals {
-      if other.target.id != target.id { learned = max(learned, trail(rival, other, point, unit)) }
+      if other.target.id != target.id { learned = max(learned, @trail(rival, other, point, unit)) }
     }
 
     trust * learned + (1.0 - trust) * 16.0 * @distance_to_showing(target, point) / unit

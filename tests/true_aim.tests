@@ -48,8 +48,11 @@ test "a steady miss moves the edge between new targets of any sizes that way, an
   var rng = random.new(seed)
   facing = any_facing(edit rng)
   miss = between(edit rng, 2.0, 12.0)
-  var learner = on_phone([facing.box("ok", 160.0, 160.0, 40.0, 40.0)])
-  tap_by_turns(edit learner, [facing.spot(180.0 + miss, 180.0)], 20)
+
+  // A large target's middle may be in another zone than its edge, so all those around are taught.
+  corners = [40.0, 160.0, 280.0].flat_map(x => [40.0, 160.0, 280.0].map(y => spot(x, y)))
+  var learner = on_phone(corners.map(at => facing.box("{at}", at.x, at.y, 40.0, 40.0)))
+  tap_by_turns(edit learner, corners.map(at => facing.spot(at.x + 20.0 + miss, at.y + 20.0)), 180)
 
   // These meet at x = 180, and both cover the span from y = 160 to 220.
   [left, right, left_height, right_height] =
@@ -61,6 +64,6 @@ test "a steady miss moves the edge between new targets of any sizes that way, an
   ])
 
   y = between(edit rng, 160.0, 220.0)
-  expect selected_at(learner, facing.spot(180.0 + miss / 4.0, y), :right) == "left"
+  expect selected_at(learner, facing.spot(180.0 + miss / 2.0, y), :right) == "left"
   expect selected_at(learner, facing.spot(180.0 + miss, y), :right) == "right"
 }
