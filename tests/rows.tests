@@ -82,3 +82,27 @@ test "where I press along each row makes no difference to any choice among them"
     expect habitual.choose(point, :right) == centered.choose(point, :right)
   }
 }
+
+test "pressing a row at one end doesn't give its other end to the star beside it" {
+  facing = each_facing()
+  var learner = each_learner([
+    facing.box("row", 0.0, 0.0, 316.0, 44.0),
+    facing.box("star", 316.0, 0.0, 44.0, 44.0),
+  ])
+
+  tap_by_turns(edit learner, [facing.spot(30.0, 22.0), facing.spot(338.0, 22.0)], 100)
+  expect selected_at(learner, facing.spot(each(300.0, 315.0), 22.0), :right) == "row"
+}
+
+test "pressing a row's label gives the buttons under it no offset" {
+  facing = each_facing()
+  var learner = each_learner([
+    facing.box("row", 0.0, 0.0, 130.0, 32.0),
+    facing.box("reply", 0.0, 32.0, 40.0, 40.0),
+    facing.box("delete", 40.0, 32.0, 40.0, 40.0),
+  ])
+
+  tap_by_turns(edit learner, [facing.spot(20.0, 16.0)], 100)
+  expect selected_at(learner, facing.spot(35.0, 52.0), :right) == "reply"
+  expect learner.habit("reply", :right).offset == facing.spot(0.0, 0.0)
+}
