@@ -1,8 +1,8 @@
 // Where someone presses along a row, or down a column, says nothing about their aim.
 
-import aim { Learner, Rect, Settings, Target }
+import aim { Learner, Point, Rect, Settings, Target }
 import random { Rng }
-import ./helpers { Facing, any_facing, between, phone, selected_at, tap_by_turns }
+import ./helpers { Facing, any_facing, between, phone, selected_at, spot, tap_by_turns }
 
 fn three_rows(facing: Facing) -> List<Target> {
   List.filled_by(3, at => facing.box("row{at}", 0.0, 44.0 * F64(at), 360.0, 44.0))
@@ -105,4 +105,38 @@ test "pressing a row's label gives the buttons under it no offset" {
   tap_by_turns(edit learner, [facing.spot(20.0, 16.0)], 100)
   expect selected_at(learner, facing.spot(35.0, 52.0), :right) == "reply"
   expect learner.habit("reply", :right).offset == facing.spot(0.0, 0.0)
+}
+
+test "pressing rows anywhere along them loses them no tap, and gives no button an offset" (
+  seed: u64,
+) {
+  set_time_limit(120s)
+  var rng = random.new(seed), targets = List<Target>(), presses = List<Point>(), x = 0.0
+  facing = any_facing(edit rng)
+
+  // Rows and square buttons stand end to end. Each is pressed at least 20 from its ends, or never.
+  widths = List.filled_by(4, _ => if rng.chance(0.6) { F64(rng.between(121, 400)) } else { 40.0 })
+  for at, width in widths {
+    targets.push(facing.box("{at}", x, 0.0, width, 40.0))
+    if at == 0 or rng.chance(0.7) {
+      presses.push(facing.spot(x + between(edit rng, 20.0, width - 20.0), 20.0))
+    }
+
+    x += width
+  }
+
+  var learner = Learner(targets)
+  if rng.chance(0.5) { learner.set_screen(phone) }
+  tap_by_turns(edit learner, presses, rng.between(1, 200))
+  for at, width in widths {
+    if width == 40.0 {
+      expect learner.habit("{at}", :right).offset == spot(0.0, 0.0)
+      continue
+    }
+
+    for along in [0.5, width * rng.float(), width - 0.5] {
+      point = facing.spot(widths[..at].sum() + along, 40.0 * rng.float())
+      expect selected_at(learner, point, :right) == "{at}"
+    }
+  }
 }
