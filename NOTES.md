@@ -67,6 +67,9 @@ tap's hint says.
 - Until both of two targets have taps of their own, the boundary between them is the drawn one, moved
   by their offsets, and their spreads don't move it. A larger target's offset counts only where it's
   farther from the smaller one's than half the difference in their sizes.
+- A target that's over three times as long one way as the other lends its neighbors no offset or
+  spread in that direction. Where it's pressed that way loses it neither end, unless the presses are
+  within half its shorter side of the other end. `habit` still reports where they land.
 - A spread is never less than an eighth of its target's size.
 - How often a target is tapped doesn't make it likelier.
 - A protected center includes its edges, and a tap there is never a close call. Its likelihoods are

@@ -46,7 +46,9 @@ fn Boundary.miss(self, axis: Axis) -> F64 {
   (at_near + at_far) / 2.0
 }
 
+// A row doesn't lose its far end for being pressed somewhere else.
 fn Boundary.trust_in_curves(self) -> F64 {
+  if Axis.all.any(axis => @near.bounds().is_long(axis) and not @runs_along(axis)) { return 0.0 }
   min(@near.learned.own_trust(), @far.learned.own_trust())
 }
 
@@ -94,11 +96,12 @@ fn Boundary.steepness(self) -> F64 {
 fn Contender.bounds(self) -> Rect { @place.target.bounds }
 
 // The miss nearest to a guess that would explain the target's offset, if the person aims at the
-// middle of some part of it that's `span` long.
+// middle of some part of it that's `span` long. Along a row, that can be any square of it.
 fn Contender.miss_nearest(self, guess: F64, axis: Axis, span: F64) -> F64 {
   side = @bounds().side(axis)
   offset = @learned.offset.on(axis) * side
-  room = (side - span) / 2.0
+  aimed_part = if @bounds().is_long(axis) { min(span, @bounds().shorter_side()) } else { span }
+  room = (side - aimed_part) / 2.0
   guess.clamp(offset - room, offset + room)
 }
 

@@ -81,18 +81,25 @@ fn borrow(profile: Profile, layout: Layout, target: Target, hand: Hand) -> (Mome
     if evidence.taps == 0 { continue }
 
     share = touching_share * (1.0 - gap / radius).powi(2)
-    x = x.merged(lent(evidence.x, share, other.bounds.width / target.bounds.width))
-    y = y.merged(lent(evidence.y, share, other.bounds.height / target.bounds.height))
+    x = x.merged(lent(evidence.x, share, other.bounds, target.bounds, :across))
+    y = y.merged(lent(evidence.y, share, other.bounds, target.bounds, :down))
   }
 
   (x.capped(max_borrowed), y.capped(max_borrowed))
 }
 
-// A neighbor's evidence on one axis, as it applies to the borrower. `size_ratio` is the neighbor's
-// size over the borrower's.
-fn lent(moments: Moments, share: F64, size_ratio: F64) -> Moments {
+// A neighbor's evidence on one axis, as it applies to the borrower.
+fn lent(evidence: Moments, share: F64, lender: Rect, borrower: Rect, axis: Axis) -> Moments {
+  // A press on a row's label would look like a miss, so taps along a row are lent as a stranger's.
+  moments = if lender.is_long(axis) {
+    Moments { ..assumed, weight: evidence.weight }
+  } else {
+    evidence
+  }
+
+  size_ratio = lender.side(axis) / borrower.side(axis)
   if size_ratio > 1.0 {
-    // Where someone likes to press a space bar says little about how they miss a letter.
+    // Where someone likes to press a large tile says little about how they miss a small button.
     Moments { ..moments, weight: moments.weight * share / (size_ratio * size_ratio) }
   } else {
     // The same miss is a smaller fraction of a larger target.

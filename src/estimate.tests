@@ -77,10 +77,10 @@ test "a target's own taps outweigh its neighbors' in the end" {
   expect estimate_of("b", profile).offset.x.is_near(-0.28, 1e-12)
 }
 
-test "a wide bar lends its evidence in full only on the axis where it's a key's size" {
+test "a wide bar lends its offset only on the axis where it's a key's size" {
   var profile = Profile()
   profile.teach("bar", 8, 0.4, 0.4)
-  expect estimate_of("a", profile).offset.x.is_near(0.015, 0.001)
+  expect estimate_of("a", profile).offset.x == 0.0
   expect estimate_of("a", profile).offset.y.is_near(0.2, 1e-12)
 }
 

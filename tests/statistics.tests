@@ -21,6 +21,8 @@ fn length(rect: Rect, axis: Axis) -> F64 {
 
 fn shorter_side(rect: Rect) -> F64 { min(rect.width, rect.height) }
 
+fn is_oblong(rect: Rect, axis: Axis) -> Bool { length(rect, axis) > 3.0 * shorter_side(rect) }
+
 // How far a point is from a target's middle, in the layout's units.
 fn miss(rect: Rect, point: Point, axis: Axis) -> F64 {
   coordinate(point, axis) - start(rect, axis) - length(rect, axis) / 2.0
@@ -76,12 +78,17 @@ fn Model.own_samples(self, target: Target, hand: Hand, axis: Axis) -> List<Sampl
 }
 
 // A neighbor's taps scatter in proportion to the borrower's size. A smaller neighbor's offset is
-// kept as a distance, while a larger one's shrinks to fit, and counts for less.
+// kept as a distance, while a larger one's shrinks to fit, and counts for less. Along a row,
+// they're a stranger's.
 fn Model.lent_samples(self, from: Target, to: Target, hand: Hand, axis: Axis) -> List<Sample> {
   nearness = 1.0 - space_between(from.bounds, to.bounds) / (3.0 * shorter_side(to.bounds))
   if from.id == to.id or nearness <= 0.0 { return [] }
 
-  samples = @own_samples(from, hand, axis)
+  var samples = @own_samples(from, hand, axis)
+  if is_oblong(from.bounds, axis) and not samples.is_empty() {
+    samples = scattered_around(0.0, weight_of(samples), length(from.bounds, axis))
+  }
+
   mean = mean_of(samples)
   scale = length(to.bounds, axis) / length(from.bounds, axis)
   shrink = min(scale, 1.0)
@@ -97,7 +104,7 @@ fn in_zones(screen: Rect, rect: Rect, axis: Axis) -> F64 {
 }
 
 fn is_long(screen: Rect, rect: Rect, axis: Axis) -> Bool {
-  4.0 * length(rect, axis) > shorter_side(screen) or length(rect, axis) > 3.0 * shorter_side(rect)
+  4.0 * length(rect, axis) > shorter_side(screen) or is_oblong(rect, axis)
 }
 
 // A zone is given by its middle, measured in zones.
@@ -199,8 +206,6 @@ fn Rival.curve(self, axis: Axis) -> Curve {
   if axis is :across { @across } else { @down }
 }
 
-fn is_oblong(rect: Rect, axis: Axis) -> Bool { length(rect, axis) > 3.0 * shorter_side(rect) }
-
 // How much of the shorter of two sides lies alongside the other.
 fn alongside(a: Rect, b: Rect, axis: Axis) -> F64 {
   (p, q) = (length(a, axis), length(b, axis))
@@ -214,16 +219,23 @@ fn crossings(a: Rect, b: Rect) -> List<Axis> {
   Axis.all.filter(axis => alongside(a, b, axis) == least)
 }
 
-// The smaller target's offset, moved halfway to the nearest that the larger one's allows.
-fn shared_miss(ours: Rival, theirs: Rival, axis: Axis) -> F64 {
-  (a, b) = (length(ours.target.bounds, axis), length(theirs.target.bounds, axis))
-  (small, large) = if a < b { (ours, theirs) } else { (theirs, ours) }
-  apart = large.curve(axis).offset - small.curve(axis).offset
-  unexplained = max(apart.abs() - (a - b).abs() / 2.0, 0.0)
-  small.curve(axis).offset + if apart < 0.0 { -unexplained / 2.0 } else { unexplained / 2.0 }
+// The least and the greatest miss that would give a target its offset, beside this rival.
+fn possible_misses(ours: Rival, theirs: Rival, axis: Axis) -> (F64, F64) {
+  bounds = ours.target.bounds
+  var parts: List<F64> = [length(bounds, axis), length(theirs.target.bounds, axis)]
+  if is_oblong(bounds, axis) { parts.push(shorter_side(bounds)) }
+  room = (length(bounds, axis) - (parts.min() else panic("there are two or three"))) / 2.0
+  (ours.curve(axis).offset - room, ours.curve(axis).offset + room)
 }
 
-// How much more one target costs than another, by what has been learned.
+// The smallest miss that suits both targets, or else the one that's midway between them.
+fn shared_miss(ours: Rival, theirs: Rival, axis: Axis) -> F64 {
+  (a, b) = (possible_misses(ours, theirs, axis), possible_misses(theirs, ours, axis))
+  (low, high) = (max(a.0, b.0), min(a.1, b.1))
+  if low <= high { (0.0).clamp(low, high) } else { (low + high) / 2.0 }
+}
+
+// How much more the target that a tap is nearer to costs than the other, by what has been learned.
 fn Model.trail(self, ours: Rival, theirs: Rival, point: Point, unit: F64) -> F64 {
   (a, b) = (ours.target.bounds, theirs.target.bounds)
   ways = crossings(a, b)
@@ -238,7 +250,8 @@ fn Model.trail(self, ours: Rival, theirs: Rival, point: Point, unit: F64) -> F64
 
   farther = @distance_to_showing(ours.target, Point { x, y })
     - @distance_to_showing(theirs.target, Point { x, y })
-  fewer_taps = min(ours.across.own_weight, theirs.across.own_weight)
+  is_on_a_row = ways.any(axis => is_oblong(a, axis))
+  fewer_taps = if is_on_a_row { 0.0 } else { min(ours.across.own_weight, theirs.across.own_weight) }
   by_curves = trail_by_curves(ours, theirs, point, slope)
   (4.0 * slope * farther + fewer_taps * by_curves) / (4.0 + fewer_taps)
 }
@@ -288,11 +301,19 @@ fn Model.rate(self, point: Point, hand: Hand, hint: [Text]) -> List<Rated> {
     down: @curve(target, hand, :down),
   })
 
-  costs = rivals.map(rival => {
-    target = rival.target
+  nearest_first = rivals.sorted_by(rival => @distance_to_showing(rival.target, point))
+  costs = nearby.map(target => {
     var learned = 0.0
-    for other in rivals {
-      if other.target.id != target.id { learned = max(learned, @trail(rival, other, point, unit)) }
+    for at, nearer in nearest_first {
+      for farther in nearest_first[at + 1..] {
+        if nearer.target.id == target.id {
+          learned = max(learned, @trail(nearer, farther, point, unit))
+        }
+
+        if farther.target.id == target.id {
+          learned = max(learned, -@trail(nearer, farther, point, unit))
+        }
+      }
     }
 
     trust * learned + (1.0 - trust) * 16.0 * @distance_to_showing(target, point) / unit
