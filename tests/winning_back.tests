@@ -1,0 +1,83 @@
+// Corrections win back what misses gave to a neighbor.
+
+import aim { Learner, Point }
+import random { Rng }
+import ./helpers { key, on_row, phone, row, selected_at, spot }
+
+// With no screen, and then on the phone.
+fn maybe_on_phone(take learner: Learner) -> Learner {
+  if each(false, true) { learner.set_screen(phone) }
+  learner
+}
+
+// Taps a point, and returns whether that selected some other target than the one that's wanted. If
+// so, it's undone 1s later, and `redo` is tapped 1s after that.
+fn needs_correcting(
+  edit learner: Learner,
+  point: Point,
+  wanted: Str,
+  redo: Point,
+  now: Duration,
+) -> Bool {
+  tap = learner.tap(point, now, :right)
+  if tap.choice.selected?.id == wanted { return false }
+  expect learner.undo(tap.id, now + 1s)
+  _ = learner.tap(redo, now + 2s, :right)
+  true
+}
+
+test "corrections win back the part of a button that misses gave to its neighbor" {
+  var learner = maybe_on_phone(Learner(row("ab"))), now = 0s, wrong = 0
+  round = List.filled_by(20, at => on_row(3.0 + 2.0 * F64(at)))
+  for _ in 0..20 {
+    for point in round {
+      _ = learner.tap(point, now, :right)
+      now += 5s
+    }
+  }
+
+  for _ in 0..100 {
+    wrong = 0
+    for point in round {
+      if needs_correcting(edit learner, point, "a", on_row(20.0), now) { wrong += 1 }
+      now += 10s
+    }
+  }
+
+  learner.settle(now)
+  expect wrong <= 2
+  expect selected_at(learner, on_row(35.0), :right) == "a"
+}
+
+fn aim_at_middle(edit rng: Rng) -> Point {
+  spot(160.0 + 8.0 * rng.normal(), 320.0 + 8.0 * rng.normal())
+}
+
+// The buttons as they're drawn would miss about 1.3%.
+test "someone who aims true at one button, and corrects four misses in five, misses under 3%" {
+  set_time_limit(120s)
+  buttons = [key("left", 100.0, 300.0), key("middle", 140.0, 300.0), key("right", 180.0, 300.0)]
+  var learner = maybe_on_phone(Learner(buttons)), rng = random.new(each(0..5)), wrong = 0
+  for number in 1..=10_000 {
+    now = 5s * number
+    tap = learner.tap(aim_at_middle(edit rng), now, :right)
+    if tap.choice.selected is some(selected) and selected.id != "middle" {
+      if number > 5000 { wrong += 1 }
+      if rng.chance(0.8) {
+        _ = learner.undo(tap.id, now + 1s)
+        _ = learner.tap(aim_at_middle(edit rng), now + 2s, :right)
+      }
+    }
+  }
+
+  expect F64(wrong) / 5000.0 < 0.03
+}
+
+test "corrections still win a spot that's drawn on a neighbor, even one that's used" {
+  var learner = Learner(row("ab"))
+  for time in 0..50 {
+    _ = learner.tap(on_row(60.0), 20s * time, :right)
+    is_wrong = needs_correcting(edit learner, on_row(45.0), "a", on_row(35.0), 20s * time + 5s)
+    expect time < 10 or not is_wrong
+  }
+}
