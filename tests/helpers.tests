@@ -143,3 +143,8 @@ pub fn Facing.box(self, id: Str, x: F64, y: F64, width: F64, height: F64) -> Tar
   left = if @is_mirrored { 360.0 - x - width } else { x }
   if @is_transposed { box(id, y, left, height, width) } else { box(id, left, y, width, height) }
 }
+
+pub fn middle_of(target: Target) -> Point {
+  Rect { x, y, width, height } = target.bounds
+  spot(x + width / 2.0, y + height / 2.0)
+}

@@ -1,9 +1,9 @@
 // Someone whose aim is perfect is best served by the targets as they're drawn.
 
-import aim { Learner, Point, Rect, Settings, Target }
+import aim { Learner, Settings, Target }
 import random
 import ./helpers {
-  any_facing, between, box, key, on_phone, one_off, scattered, selected_at, somewhere_near, spot,
+  any_facing, between, box, key, middle_of, on_phone, one_off, scattered, selected_at, somewhere_near, spot,
   tap_by_turns,
 }
 
@@ -18,11 +18,6 @@ test "perfect aim at one button doesn't cost a feed's photo its edge" {
   learner.set_layout(photo_and_tiles())
   expect selected_at(learner, spot(40.0, each(585.0, 599.0)), :right) == "photo"
   expect selected_at(learner, spot(each(1.0, 40.0), 601.0), :right) == "tile0"
-}
-
-fn middle_of(target: Target) -> Point {
-  Rect { x, y, width, height } = target.bounds
-  spot(x + width / 2.0, y + height / 2.0)
 }
 
 test "perfect aim at one target, and at any one-off ones, moves no boundary in any layout" (

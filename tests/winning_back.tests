@@ -1,8 +1,10 @@
 // Corrections win back what misses gave to a neighbor.
 
-import aim { Learner, Point }
+import aim { Learner, Point, Rect, Settings, Target }
 import random { Rng }
-import ./helpers { key, on_row, phone, row, selected_at, spot }
+import ./helpers {
+  key, middle_of, on_row, phone, row, scattered, selected_at, somewhere_near, spot, tap_by_turns,
+}
 
 // With no screen, and then on the phone.
 fn maybe_on_phone(take learner: Learner) -> Learner {
@@ -80,4 +82,43 @@ test "corrections still win a spot that's drawn on a neighbor, even one that's u
     is_wrong = needs_correcting(edit learner, on_row(45.0), "a", on_row(35.0), 20s * time + 5s)
     expect time < 10 or not is_wrong
   }
+}
+
+// It may take a correction for each tap that the neighbor remembers, and ten more.
+test "in any layout, a spot that I keep correcting to the target it's drawn on comes back" (
+  seed: u64,
+) {
+  set_time_limit(120s)
+  var rng = random.new(seed), targets = scattered(edit rng, Settings {})
+  for edit target in targets { target.is_enabled = true }
+  fresh = Learner(targets)
+  var learner = copy fresh, corrections = 0
+  if rng.chance(0.5) { learner.set_screen(phone) }
+  habits = List.filled_by(6, _ => somewhere_near(edit rng, targets))
+  tap_by_turns(edit learner, habits, rng.below(300))
+
+  // This is a spot that learning has taken from its target, if there's one to be found.
+  tries = List.filled_by(40, _ => somewhere_near(edit rng, targets))
+  lost = tries.first_where(point => {
+    targets.any(target => is_drawn_at(target, point))
+      and selected_at(learner, point, :right) != selected_at(fresh, point)
+  }) else return
+
+  wanted = targets.first_where(target => is_drawn_at(target, lost)) else panic("it's on a target")
+
+  // Most taps are elsewhere on the target, so the corrections hardly move its curve.
+  for round in 0..150 {
+    now = 1h + 1m * round
+    for at in 0..5 { _ = learner.tap(middle_of(wanted), now + 5s * at, :right) }
+    if needs_correcting(edit learner, lost, wanted.id, middle_of(wanted), now + 30s) {
+      corrections += 1
+    }
+  }
+
+  expect corrections <= 110
+}
+
+fn is_drawn_at(target: Target, point: Point) -> Bool {
+  Rect { x, y, width, height } = target.bounds
+  x <= point.x <= x + width and y <= point.y <= y + height
 }
