@@ -70,6 +70,9 @@ tap's hint says.
 - A target that's over three times as long one way as the other lends its neighbors no offset or
   spread in that direction. Where it's pressed that way loses it neither end, unless the presses are
   within half its shorter side of the other end. `habit` still reports where they land.
+- Corrections to a target win back what's drawn on it, or nearer to it, from each neighbor. Each of
+  the neighbor's own corrections cancels five of them. It's all back once those that are left number
+  ten more than the taps that the neighbor remembers. Corrections never fade in this.
 - A spread is never less than an eighth of its target's size.
 - How often a target is tapped doesn't make it likelier.
 - A protected center includes its edges, and a tap there is never a close call. Its likelihoods are

@@ -49,7 +49,7 @@ fn main() {
 - `now` is the time since any fixed moment, such as an input event's timestamp. The package reads no clock and no files.
 - `hand` is `:left`, `:right` or, if you leave it out, `:unknown`.
 - `hint` is optional, and lists the ids of the targets that you expect. See [Hints](#hints).
-- **Report every undo.** A miss that's left standing is taken to be what the person meant. If backspace or Undo is one of your targets, give it `is_undo_key: true`.
+- **Report every undo.** A miss that's left standing is taken to be what the person meant, and [that can cost them](#misses-that-are-never-undone). If backspace or Undo is one of your targets, give it `is_undo_key: true`.
 - If one action undoes several taps, as deleting a word does, report them all with the same `now`, in any order. Otherwise the next tap is taken to replace the one that you reported last.
 - Of the targets that have a tap within reach, enabled or not, take the shortest reach. The tap's *contenders* are those that would still have it within reach if theirs were that short. It can only select or list those, so a large target can't take a tap that's at a small one from far away.
 - Nothing is selected if a tap is out of reach of every target, or was meant for a disabled one.
@@ -69,6 +69,11 @@ fn main() {
 A tap takes about 4 µs among 36 targets, and 0.5 ms among 10,000. Zones add about 0.5 µs. Checking a layout, as `Learner` and `set_layout` do, compares every pair of targets, which takes 0.2 s for 10,000.
 
 demo/main.stet puts a simulated typist at a keyboard, and their typos fall from about 8% to under 1%. Build it with `stet build demo/main.stet -o tmp/demo`, and run `tmp/demo`.
+
+## Misses that are never undone
+A miss that's left standing can't be told from a tap that was meant, so it teaches the target that it selected. If a neighbor is seldom wanted, misses are most of what it learns from, and it can take a busy button's edge as far in as the protected center. That's a quarter of the button on each such side. A simulated person who aims true at the middle one of three buttons, and never undoes anything, goes from 1.3% wrong to about 15%, or 12% with a screen.
+
+Corrections win that back. If that person corrects even half of their misses, they stay at about 1.3%. An edge that has been lost takes up to 110 corrections to come back in full, with the default `memory`, and five more for each correction that the neighbor has ever had.
 
 ## Hints
 If you know which targets are likely to come next, give their ids to `tap` or `choose`. Each then counts as five times as likely, so a tap just over its edge selects it.

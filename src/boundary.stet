@@ -13,6 +13,13 @@ const lined_up = 0.8
 // Shares of a side that are closer than this differ only by rounding.
 const rounding = 1e-6
 
+// Every target gets some corrections, and a busy one gets more. So each of a rival's cancels this
+// many, or a busy key would take back what a rare one needs from someone who misses steadily.
+const rival_correction = 5.0
+
+// It takes this many corrections to win a whole edge back, plus one for each of the rival's taps.
+const corrections_to_win_back = 10.0
+
 pub data Contender { place: read Place, learned: Estimate }
 
 // `near` is the one that the tap is drawn on, or nearer to. `unit` is the length that distances are
@@ -27,7 +34,16 @@ pub fn Boundary.lead(self, point: Point) -> F64 {
   steepness = @steepness()
   aimed_at = Point { x: point.x - @miss(:across), y: point.y - @miss(:down) }
   by_edge = steepness * @nearer_by(aimed_at)
-  blend(by_edge, @lead_by_curves(point, steepness), @trust_in_curves())
+  learned = blend(by_edge, @lead_by_curves(point, steepness), @trust_in_curves())
+  blend(learned, steepness * @nearer_by(point), @won_back())
+}
+
+// How far corrections have put the boundary back where it's drawn, from 0 to 1. A rival's taps may
+// all be misses that weren't undone, and since a correction can't unteach it those, it has to
+// outvote them here.
+fn Boundary.won_back(self) -> F64 {
+  votes = F64(@near.learned.corrections) - rival_correction * F64(@far.learned.corrections)
+  (votes / (corrections_to_win_back + @far.learned.own_weight)).clamp(0.0, 1.0)
 }
 
 fn blend(from: F64, to: F64, share: F64) -> F64 { (1.0 - share) * from + share * to }

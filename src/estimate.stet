@@ -32,6 +32,8 @@ pub data Estimate {
   trust: F64,
   // How many of the target's own taps are remembered.
   own_weight: F64,
+  // How many taps have ever been corrected to it.
+  corrections: Int,
 }
 
 // How far a target's own taps have shown the shape of its curve, from 0 to nearly 1.
@@ -61,6 +63,7 @@ pub fn estimate(
     spread: Point { x: max(x.variance.sqrt(), min_spread), y: max(y.variance.sqrt(), min_spread) },
     trust: 1.0 - assumed.weight / weight,
     own_weight: min(own.x.weight, own.y.weight),
+    corrections: own.corrections,
   }
 }
 

@@ -22,6 +22,7 @@ const untaught = Estimate {
   spread: Point { x: 0.25, y: 0.25 },
   trust: 0.0,
   own_weight: 0.0,
+  corrections: 0,
 }
 
 expect estimate_of("a", Profile()) == untaught

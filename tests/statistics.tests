@@ -1,9 +1,9 @@
 // Generated layouts, settings and taps, compared with a plain model of the statistics. The model
 // keeps every tap with its weight, and adds them all up whenever it's asked.
 
-import aim { Fraction, Hand, Learner, Memory, Point, Reach, Rect, Settings, Target }
+import aim { Choice, Fraction, Hand, Learner, Memory, Point, Reach, Rect, Settings, Target }
 import random { Rng }
-import ./helpers { scattered, somewhere_near }
+import ./helpers { middle_of, scattered, somewhere_near }
 
 type Axis = across | down
 
@@ -55,7 +55,7 @@ fn limited(samples: [Sample], limit: F64) -> List<Sample> {
 
 data Curve { offset: F64, spread: F64, own_weight: F64, local_weight: F64, zone_weight: F64 }
 
-data Accepted { target: Text, hand: Hand, point: Point }
+data Accepted { target: Text, hand: Hand, point: Point, is_correction: Bool = false }
 
 data Model {
   targets: List<Target>,
@@ -200,7 +200,7 @@ fn Model.distance_to_showing(self, target: Target, point: Point) -> F64 {
   distances.min() else (space_between(target.bounds, dot) + shorter_side(target.bounds))
 }
 
-data Rival { target: Target, across: Curve, down: Curve }
+data Rival { target: Target, across: Curve, down: Curve, corrections: Int }
 
 fn Rival.curve(self, axis: Axis) -> Curve {
   if axis is :across { @across } else { @down }
@@ -253,7 +253,12 @@ fn Model.trail(self, ours: Rival, theirs: Rival, point: Point, unit: F64) -> F64
   is_on_a_row = ways.any(axis => is_oblong(a, axis))
   fewer_taps = if is_on_a_row { 0.0 } else { min(ours.across.own_weight, theirs.across.own_weight) }
   by_curves = trail_by_curves(ours, theirs, point, slope)
-  (4.0 * slope * farther + fewer_taps * by_curves) / (4.0 + fewer_taps)
+  learned = (4.0 * slope * farther + fewer_taps * by_curves) / (4.0 + fewer_taps)
+  drawn =
+    slope * (@distance_to_showing(ours.target, point) - @distance_to_showing(theirs.target, point))
+  needed = 10.0 + theirs.across.own_weight
+  made = min(F64(max(ours.corrections - 5 * theirs.corrections, 0)), needed)
+  (made * drawn + (needed - made) * learned) / needed
 }
 
 fn trail_by_curves(ours: Rival, theirs: Rival, point: Point, slope: F64) -> F64 {
@@ -299,6 +304,12 @@ fn Model.rate(self, point: Point, hand: Hand, hint: [Text]) -> List<Rated> {
     target,
     across: @curve(target, hand, :across),
     down: @curve(target, hand, :down),
+    corrections: @accepted.count(
+      tap => tap.is_correction
+        and tap.target == target.id
+        and tap.hand == hand
+        and not target.is_one_off
+    ),
   })
 
   nearest_first = rivals.sorted_by(rival => @distance_to_showing(rival.target, point))
@@ -374,6 +385,15 @@ fn expect_same_choice(learner: Learner, model: Model, point: Point, hand: Hand, 
   expect choice.is_close == (protected is none and rivals.any(each => each.likelihood >= threshold))
 }
 
+// The first runner-up, unless the tap was squarely on the target that it selected.
+fn Model.could_be_meant(self, point: Point, choice: Choice) -> Target? {
+  is_protected =
+    @targets.any(target => is_within(target.bounds, point, @settings.protected_fraction, 0.0))
+  if is_protected or choice.selected is none { return none }
+  rival = try choice.runners_up.first()
+  @targets.first_where(target => target.id == rival.id)
+}
+
 fn expect_same_habit(learner: Learner, model: Model, target: Target, hand: Hand) {
   habit = learner.habit(target.id, hand)
   for axis in Axis.all {
@@ -428,11 +448,18 @@ test "habits and choices are what the plain model says" (seed: u64) {
     }
 
     foreseen = learner.choose(point, hand, hint)
-    expect learner.tap(point, 10s * step, hand, hint).choice == foreseen
-    learner.settle(10s * step + 5s)
-    if foreseen.selected is some(selected) {
+    tap = learner.tap(point, 10s * step, hand, hint)
+    expect tap.choice == foreseen
+    if rng.chance(0.3) and model.could_be_meant(point, foreseen) is some(meant) {
+      expect learner.undo(tap.id, 10s * step + 1s)
+      _ = learner.tap(middle_of(meant), 10s * step + 2s, hand)
+      model.accepted.push(Accepted { target: meant.id, hand, point, is_correction: true })
+      model.accepted.push(Accepted { target: meant.id, hand, point: middle_of(meant) })
+    } else if foreseen.selected is some(selected) {
       model.accepted.push(Accepted { target: selected.id, hand, point })
     }
+
+    learner.settle(10s * step + 6s)
   }
 
   var restored = Learner(targets, settings)

@@ -3,8 +3,8 @@
 import aim { Learner, Settings, Target }
 import random
 import ./helpers {
-  any_facing, between, box, key, middle_of, on_phone, one_off, scattered, selected_at, somewhere_near, spot,
-  tap_by_turns,
+  any_facing, between, box, key, middle_of, on_phone, one_off, scattered, selected_at,
+  somewhere_near, spot, tap_by_turns,
 }
 
 fn photo_and_tiles() -> List<Target> {
