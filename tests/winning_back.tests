@@ -3,7 +3,8 @@
 import aim { Learner, Point, Rect, Settings, Target }
 import random { Rng }
 import ./helpers {
-  key, middle_of, on_row, phone, row, scattered, selected_at, somewhere_near, spot, tap_by_turns,
+  key, middle_of, on_phone, on_row, one_off, phone, row, scattered, selected_at, somewhere_near,
+  spot, tap_by_turns,
 }
 
 // With no screen, and then on the phone.
@@ -29,7 +30,16 @@ fn needs_correcting(
 }
 
 test "corrections win back the part of a button that misses gave to its neighbor" {
-  var learner = maybe_on_phone(Learner(row("ab"))), now = 0s, wrong = 0
+  expect_a_to_come_back(maybe_on_phone(Learner(row("ab"))))
+}
+
+test "they do for a one-off button too, if there's a zone to count them" {
+  expect_a_to_come_back(on_phone([one_off(key("a", 0.0)), key("b", 40.0)]))
+}
+
+// One tap in 20 lands just over the edge. At first none is undone, and then they all are.
+fn expect_a_to_come_back(take learner: Learner) {
+  var now = 0s, wrong = 0
   round = List.filled_by(20, at => on_row(3.0 + 2.0 * F64(at)))
   for _ in 0..20 {
     for point in round {
