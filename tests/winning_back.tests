@@ -94,16 +94,20 @@ test "corrections still win a spot that's drawn on a neighbor, even one that's u
   }
 }
 
-// It may take a correction for each tap that the neighbor remembers, and ten more.
 test "in any layout, a spot that I keep correcting to the target it's drawn on comes back" (
   seed: u64,
 ) {
   set_time_limit(120s)
   var rng = random.new(seed), targets = scattered(edit rng, Settings {})
-  for edit target in targets { target.is_enabled = true }
+  has_screen = rng.chance(0.5)
+  for edit target in targets {
+    target.is_enabled = true
+    target.is_one_off = has_screen and rng.chance(0.4)
+  }
+
   fresh = Learner(targets)
-  var learner = copy fresh, corrections = 0
-  if rng.chance(0.5) { learner.set_screen(phone) }
+  var learner = copy fresh, losses = 0
+  if has_screen { learner.set_screen(phone) }
   habits = List.filled_by(6, _ => somewhere_near(edit rng, targets))
   tap_by_turns(edit learner, habits, rng.below(300))
 
@@ -120,12 +124,18 @@ test "in any layout, a spot that I keep correcting to the target it's drawn on c
   for round in 0..150 {
     now = 1h + 1m * round
     for at in 0..5 { _ = learner.tap(middle_of(wanted), now + 5s * at, :right) }
-    if needs_correcting(edit learner, lost, wanted.id, middle_of(wanted), now + 30s) {
-      corrections += 1
+    learner.settle(now + 30s)
+    taker = selected_at(learner, lost, :right) else panic("every target is enabled")
+
+    // Between a one-off target and one with no taps, there's only the zones' aim to go by.
+    counts = not wanted.is_one_off or learner.habit(taker, :right).taps > 0
+    if needs_correcting(edit learner, lost, wanted.id, middle_of(wanted), now + 30s) and counts {
+      losses += 1
     }
   }
 
-  expect corrections <= 110
+  // It may take a correction for each tap that the neighbor remembers, and ten more.
+  expect losses <= 110
 }
 
 fn is_drawn_at(target: Target, point: Point) -> Bool {
