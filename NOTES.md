@@ -72,7 +72,8 @@ tap's hint says.
   within half its shorter side of the other end. `habit` still reports where they land.
 - Corrections to a target win back what's drawn on it, or nearer to it, from each neighbor. Each of
   the neighbor's own corrections cancels five of them. It's all back once those that are left number
-  ten more than the taps that the neighbor remembers. Corrections never fade in this.
+  ten more than the taps that the neighbor remembers. Corrections never fade in this. A one-off
+  target counts all those of its zone, but only against a neighbor that has taps of its own.
 - A spread is never less than an eighth of its target's size.
 - How often a target is tapped doesn't make it likelier.
 - A protected center includes its edges, and a tap there is never a close call. Its likelihoods are

@@ -73,7 +73,7 @@ demo/main.stet puts a simulated typist at a keyboard, and their typos fall from 
 ## Misses that are never undone
 A miss that's left standing can't be told from a tap that was meant, so it teaches the target that it selected. If a neighbor is seldom wanted, misses are most of what it learns from, and it can take a busy button's edge as far in as the protected center. That's a quarter of the button on each such side. A simulated person who aims true at the middle one of three buttons, and never undoes anything, goes from 1.3% wrong to about 15%, or 12% with a screen.
 
-Corrections win that back. If that person corrects even half of their misses, they stay at about 1.3%. An edge that has been lost takes up to 110 corrections to come back in full, with the default `memory`, and five more for each correction that the neighbor has ever had.
+Corrections win that back. If that person corrects even half of their misses, they stay at about 1.3%. An edge that has been lost takes up to 110 corrections to come back in full, with the default `memory`, and five more for each correction that the neighbor has ever had. A one-off target's corrections are counted in its zone, so it can't win an edge back if there's no screen, or if it's too large to teach a zone.
 
 ## Hints
 If you know which targets are likely to come next, give their ids to `tap` or `choose`. Each then counts as five times as likely, so a tap just over its edge selects it.

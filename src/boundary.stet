@@ -42,8 +42,12 @@ pub fn Boundary.lead(self, point: Point) -> F64 {
 // all be misses that weren't undone, and since a correction can't unteach it those, it has to
 // outvote them here.
 fn Boundary.won_back(self) -> F64 {
-  votes = F64(@near.learned.corrections) - rival_correction * F64(@far.learned.corrections)
-  (votes / (corrections_to_win_back + @far.learned.own_weight)).clamp(0.0, 1.0)
+  (ours, theirs) = (@near.learned, @far.learned)
+
+  // A zone's corrections can't take sides between two rows of a feed.
+  from_zone = if theirs.own_weight > 0.0 { ours.zone_corrections } else { 0 }
+  votes = F64(ours.corrections + from_zone) - rival_correction * F64(theirs.corrections)
+  (votes / (corrections_to_win_back + theirs.own_weight)).clamp(0.0, 1.0)
 }
 
 fn blend(from: F64, to: F64, share: F64) -> F64 { (1.0 - share) * from + share * to }

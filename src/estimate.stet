@@ -34,6 +34,8 @@ pub data Estimate {
   own_weight: F64,
   // How many taps have ever been corrected to it.
   corrections: Int,
+  // The same for its zone if it's one-off, since that's the only place where they're counted.
+  zone_corrections: Int,
 }
 
 // How far a target's own taps have shown the shape of its curve, from 0 to nearly 1.
@@ -64,7 +66,17 @@ pub fn estimate(
     trust: 1.0 - assumed.weight / weight,
     own_weight: min(own.x.weight, own.y.weight),
     corrections: own.corrections,
+    zone_corrections: zone_corrections(profile, screen, target, hand),
   }
+}
+
+fn zone_corrections(profile: Profile, screen: Screen?, target: Target, hand: Hand) -> Int {
+  current = screen else return 0
+  if not target.is_one_off { return 0 }
+  profile.zone_evidence(ZoneKey {
+    zone: current.zone_at(target.bounds.midpoint()),
+    hand,
+  }).corrections
 }
 
 // Pools the evidence of a target's neighbors, for each axis. Nothing that's borrowed is stored, so

@@ -23,6 +23,7 @@ const untaught = Estimate {
   trust: 0.0,
   own_weight: 0.0,
   corrections: 0,
+  zone_corrections: 0,
 }
 
 expect estimate_of("a", Profile()) == untaught

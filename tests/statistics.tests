@@ -108,16 +108,34 @@ fn is_long(screen: Rect, rect: Rect, axis: Axis) -> Bool {
 }
 
 // A zone is given by its middle, measured in zones.
+fn zone_of(screen: Rect, rect: Rect) -> Point {
+  [x, y] = Axis.all.map(axis => in_zones(screen, rect, axis).floor().clamp(0.0, 2.0) + 0.5)
+    else panic("there are two axes")
+
+  Point { x, y }
+}
+
+fn Model.bounds_for(self, tap: Accepted) -> Rect {
+  @targets.first_where(target => target.id == tap.target)?.bounds
+    else panic("a tap selects one of the targets")
+}
+
+// A one-off target has just its zone's.
+fn Model.corrections_for(self, target: Target, hand: Hand) -> Int {
+  corrections = @accepted.filter(tap => tap.is_correction and tap.hand == hand)
+  if not target.is_one_off { return corrections.count(tap => tap.target == target.id) }
+  screen = @screen else return 0
+  corrections.count(tap => {
+    zone_of(screen, @bounds_for(tap)) == zone_of(screen, target.bounds)
+      and Axis.all.any(axis => not is_long(screen, @bounds_for(tap), axis))
+  })
+}
+
 fn Model.zone_samples(self, screen: Rect, zone: Point, hand: Hand, axis: Axis) -> List<Sample> {
   var samples = List<Sample>()
   for tap in @accepted {
-    bounds = @targets.first_where(target => target.id == tap.target)?.bounds
-      else panic("a tap selects one of the targets")
-
-    is_in_zone = Axis.all.all(way => {
-      in_zones(screen, bounds, way).floor().clamp(0.0, 2.0) + 0.5 == coordinate(zone, way)
-    })
-
+    bounds = @bounds_for(tap)
+    is_in_zone = zone_of(screen, bounds) == zone
     if not is_in_zone or tap.hand != hand or is_long(screen, bounds, axis) { continue }
     samples = limited(samples, F64(@settings.memory - 1))
     samples.push(Sample { weight: 1.0, value: miss(bounds, tap.point, axis) })
@@ -257,7 +275,14 @@ fn Model.trail(self, ours: Rival, theirs: Rival, point: Point, unit: F64) -> F64
   drawn =
     slope * (@distance_to_showing(ours.target, point) - @distance_to_showing(theirs.target, point))
   needed = 10.0 + theirs.across.own_weight
-  made = min(F64(max(ours.corrections - 5 * theirs.corrections, 0)), needed)
+  in_favor = if ours.target.is_one_off and theirs.across.own_weight == 0.0 {
+    0
+  } else {
+    ours.corrections
+  }
+
+  against = if theirs.target.is_one_off { 0 } else { theirs.corrections }
+  made = min(F64(max(in_favor - 5 * against, 0)), needed)
   (made * drawn + (needed - made) * learned) / needed
 }
 
@@ -304,12 +329,7 @@ fn Model.rate(self, point: Point, hand: Hand, hint: [Text]) -> List<Rated> {
     target,
     across: @curve(target, hand, :across),
     down: @curve(target, hand, :down),
-    corrections: @accepted.count(
-      tap => tap.is_correction
-        and tap.target == target.id
-        and tap.hand == hand
-        and not target.is_one_off
-    ),
+    corrections: @corrections_for(target, hand),
   })
 
   nearest_first = rivals.sorted_by(rival => @distance_to_showing(rival.target, point))
