@@ -6,7 +6,7 @@ import ./estimate { Estimate }
 import ./geometry { Axis, Point, Rect }
 import ./layout { Place }
 
-// Targets are lined up if they share this much of the shorter one's side. Staggered keys share
+// Targets are lined up if they share more than this of the shorter one's side. Staggered keys share
 // less.
 const lined_up = 0.8
 
@@ -20,40 +20,90 @@ const rival_correction = 5.0
 // It takes this many corrections to win a whole edge back, plus one for each of the rival's taps.
 const corrections_to_win_back = 10.0
 
-pub data Contender { place: read Place, learned: Estimate }
-
-// `near` is the one that the tap is drawn on, or nearer to. `unit` is the length that distances are
-// measured in.
-pub data Boundary { near: Contender, far: Contender, unit: F64 }
-
-// How much more `far` costs than `near`, so it's negative if the tap was likelier meant for `far`.
-//
-// Bell curves round off corners, and don't meet at the drawn edge of unequal targets. So they only
-// count once both targets have taps of their own. Until then, the drawn edge moves with the miss.
-pub fn Boundary.lead(self, point: Point) -> F64 {
-  steepness = @steepness()
-  aimed_at = Point { x: point.x - @miss(:across), y: point.y - @miss(:down) }
-  by_edge = steepness * @nearer_by(aimed_at)
-  learned = blend(by_edge, @lead_by_curves(point, steepness), @trust_in_curves())
-  blend(learned, steepness * @nearer_by(point), @won_back())
+// One target, and the tap's costs for it that don't depend on its rival.
+pub type Contender {
+  place: read Place,
+  learned: Estimate,
+  distance: F64,
+  curve_cost: Point,
+  // The cost of spreading taps evenly along each side, and so more thinly along a longer one.
+  even_cost: Point,
 }
 
-// How far corrections have put the boundary back where it's drawn, from 0 to 1. A rival's taps may
-// all be misses that weren't undone, and since a correction can't unteach it those, it has to
-// outvote them here.
-fn Boundary.won_back(self) -> F64 {
-  (ours, theirs) = (@near.learned, @far.learned)
+pub fn Contender.new(place: read Place, learned: Estimate, point: Point) -> Contender {
+  bounds = place.target.bounds
+  miss = bounds.relative(point)
+  Contender {
+    place,
+    learned,
+    distance: place.distance_to(point),
+    curve_cost: Point {
+      x: bell_curve_cost(miss.x - learned.offset.x, learned.spread.x, bounds.width),
+      y: bell_curve_cost(miss.y - learned.offset.y, learned.spread.y, bounds.height),
+    },
+    even_cost: Point { x: bounds.width.ln(), y: bounds.height.ln() },
+  }
+}
 
-  // A zone's corrections can't take sides between two rows of a feed.
-  from_zone = if theirs.own_weight > 0.0 { ours.zone_corrections } else { 0 }
-  votes = F64(ours.corrections + from_zone) - rival_correction * F64(theirs.corrections)
-  (votes / (corrections_to_win_back + theirs.own_weight)).clamp(0.0, 1.0)
+// `from_peak` and `spread` are fractions of the side.
+fn bell_curve_cost(from_peak: F64, spread: F64, side: F64) -> F64 {
+  // A wider curve is lower everywhere near its peak.
+  (from_peak / spread).powi(2) / 2.0 + (spread * side).ln()
+}
+
+// How much more `second` costs than `first`, so it's negative if the tap was likelier meant for
+// `second`. `unit` is the length that distances are measured in.
+pub fn lead(first: Contender, second: Contender, point: Point, unit: F64) -> F64 {
+  if second.distance < first.distance {
+    -Boundary(second, first).lead(point, unit)
+  } else {
+    Boundary(first, second).lead(point, unit)
+  }
+}
+
+type Boundary {
+  // The one that the tap is drawn on, or nearer to.
+  near: read Contender,
+  far: read Contender,
+  // How much of the shorter one's side they share in each direction, or 0 if there's a gap.
+  overlap: Point,
+}
+
+fn Boundary.new(near: read Contender, far: read Contender) -> Boundary {
+  (a, b) = (near.bounds(), far.bounds())
+  Boundary { near, far, overlap: Point { x: overlap(a, b, :across), y: overlap(a, b, :down) } }
+}
+
+fn overlap(a: Rect, b: Rect, axis: Axis) -> F64 {
+  shared = min(a.end(axis), b.end(axis)) - max(a.start(axis), b.start(axis))
+  max(shared, 0.0) / min(a.side(axis), b.side(axis))
+}
+
+// The boundary between two rows runs across. One between targets that meet at a corner, or where
+// one lies inside the other, runs neither way.
+fn Boundary.runs_along(self, axis: Axis) -> Bool {
+  @overlap.on(axis) > @overlap.on(axis.other()) + rounding
+}
+
+// How much more `far` costs than `near`. The drawn edge moves with the miss, gives way to the bell
+// curves as they come to be known, and is put back by corrections.
+fn Boundary.lead(self, point: Point, unit: F64) -> F64 {
+  steepness = @steepness(unit)
+  aimed_at = Point { x: point.x - @miss(:across), y: point.y - @miss(:down) }
+  by_moved_edge = steepness * (@far.place.distance_to(aimed_at) - @near.place.distance_to(aimed_at))
+  by_curves = @lead_by_curves(point, :across, steepness) + @lead_by_curves(point, :down, steepness)
+  by_drawn_edge = steepness * (@far.distance - @near.distance)
+  blend(blend(by_moved_edge, by_curves, @trust_in_curves()), by_drawn_edge, @won_back())
 }
 
 fn blend(from: F64, to: F64, share: F64) -> F64 { (1.0 - share) * from + share * to }
 
-fn Boundary.nearer_by(self, point: Point) -> F64 {
-  @far.place.distance_to(point) - @near.place.distance_to(point)
+// What distance costs. It matches how fast two keys' curves part at their boundary.
+fn Boundary.steepness(self, unit: F64) -> F64 {
+  (a, b) = (@near.learned.spread, @far.learned.spread)
+  across = if @runs_along(:across) { 0.0 } else { a.x * b.x }
+  down = if @runs_along(:down) { 0.0 } else { a.y * b.y }
+  1.0 / (max(across, down) * unit)
 }
 
 // How far taps land from where they're aimed, in the layout's units. A larger target leaves room
@@ -66,51 +116,36 @@ fn Boundary.miss(self, axis: Axis) -> F64 {
   (at_near + at_far) / 2.0
 }
 
-// A row doesn't lose its far end for being pressed somewhere else.
+// Where someone presses along a row doesn't tell it from the row below, though it does help to tell
+// staggered keys apart.
+fn Boundary.lead_by_curves(self, point: Point, axis: Axis, steepness: F64) -> F64 {
+  is_like_rows =
+    @overlap.on(axis) > lined_up or @near.bounds().is_long(axis) or @far.bounds().is_long(axis)
+
+  if @runs_along(axis) and is_like_rows {
+    @far.flat_cost(point, axis, steepness) - @near.flat_cost(point, axis, steepness)
+  } else {
+    @far.curve_cost.on(axis) - @near.curve_cost.on(axis)
+  }
+}
+
+// Bell curves round off corners, and don't meet at the drawn edge of unequal targets. So they only
+// count once both targets have taps of their own.
 fn Boundary.trust_in_curves(self) -> F64 {
+  // A row doesn't lose an end for being pressed somewhere else.
   if Axis.all.any(axis => @near.bounds().is_long(axis) and not @runs_along(axis)) { return 0.0 }
   min(@near.learned.own_trust(), @far.learned.own_trust())
 }
 
-fn Boundary.lead_by_curves(self, point: Point, steepness: F64) -> F64 {
-  Axis.all.sum(axis => {
-    if @ignores_curves(axis) {
-      @far.flat_cost(point, axis, steepness) - @near.flat_cost(point, axis, steepness)
-    } else {
-      @far.curve_cost(point, axis) - @near.curve_cost(point, axis)
-    }
-  })
-}
+// How far corrections have put the boundary back where it's drawn, from 0 to 1. A rival's taps may
+// all be misses that weren't undone. A correction can't unteach it those, so it outvotes them here.
+fn Boundary.won_back(self) -> F64 {
+  (ours, theirs) = (@near.learned, @far.learned)
 
-// How much of the shorter one's side the targets share. It's negative if there's a gap.
-fn Boundary.overlap(self, axis: Axis) -> F64 {
-  (a, b) = (@near.bounds(), @far.bounds())
-  shared = min(a.end(axis), b.end(axis)) - max(a.start(axis), b.start(axis))
-  shared / min(a.side(axis), b.side(axis))
-}
-
-// The boundary between two rows runs across. One between targets that meet at a corner, or where
-// one lies inside the other, runs neither way.
-fn Boundary.runs_along(self, axis: Axis) -> Bool {
-  @overlap(axis) > max(@overlap(axis.other()), 0.0) + rounding
-}
-
-// Where someone presses along a row doesn't tell it from the row below, though it does help to tell
-// staggered keys apart.
-fn Boundary.ignores_curves(self, axis: Axis) -> Bool {
-  @runs_along(axis)
-    and (@overlap(axis) > lined_up or @near.bounds().is_long(axis) or @far.bounds().is_long(axis))
-}
-
-// What each unit of distance costs. It matches how fast two keys' curves part at their boundary.
-fn Boundary.steepness(self) -> F64 {
-  var variance = 0.0
-  for axis in Axis.all {
-    if @runs_along(axis) { continue }
-    variance = max(variance, @near.learned.spread.on(axis) * @far.learned.spread.on(axis))
-  }
-
-  1.0 / (variance * @unit)
+  // A zone's corrections can't take sides between two rows of a feed.
+  from_zone = if theirs.own_weight > 0.0 { ours.zone_corrections } else { 0 }
+  votes = F64(ours.corrections + from_zone) - rival_correction * F64(theirs.corrections)
+  (votes / (corrections_to_win_back + theirs.own_weight)).clamp(0.0, 1.0)
 }
 
 fn Contender.bounds(self) -> Rect { @place.target.bounds }
@@ -125,17 +160,8 @@ fn Contender.miss_nearest(self, guess: F64, axis: Axis, span: F64) -> F64 {
   guess.clamp(offset - room, offset + room)
 }
 
-// The cost if taps are spread evenly along the side, and so more thinly along a longer one.
+// The cost on one axis, wherever the target has been pressed along it.
 fn Contender.flat_cost(self, point: Point, axis: Axis, steepness: F64) -> F64 {
   past_edge = max(@bounds().start(axis) - point.on(axis), point.on(axis) - @bounds().end(axis))
-  steepness * max(past_edge, 0.0) + @bounds().side(axis).ln()
-}
-
-// The negative log of the target's bell curve.
-fn Contender.curve_cost(self, point: Point, axis: Axis) -> F64 {
-  spread = @learned.spread.on(axis)
-  deviations = (@bounds().relative(point).on(axis) - @learned.offset.on(axis)) / spread
-
-  // A wider curve is lower everywhere near its peak.
-  deviations * deviations / 2.0 + (spread * @bounds().side(axis)).ln()
+  steepness * max(past_edge, 0.0) + @even_cost.on(axis)
 }

@@ -1,8 +1,8 @@
 // Says how well each target explains a tap. Nothing here can override a protected center or select
 // a disabled target, since choice.stet has the last word.
 
-import ./boundary { Boundary, Contender }
-import ./estimate { Estimate, estimate }
+import ./boundary { Contender, lead }
+import ./estimate { estimate }
 import ./geometry { Point }
 import ./layout { Layout, Place, are_distinct, is_on_top }
 import ./profile { Hand, Profile }
@@ -42,31 +42,19 @@ pub fn costs(
   unit = nearby.map(place => place.target.bounds.shorter_side()).min() else return []
   drawn = drawn_costs(nearby, point, unit)
   if trust == 0.0 { return drawn }
-  learned = learned_costs(nearby, estimates, drawn, point, unit)
+  contenders = List.filled_by(nearby.size, at => Contender(nearby[at], estimates[at], point))
+  learned = learned_costs(contenders, point, unit)
   List.filled_by(nearby.size, at => (1.0 - trust) * drawn[at] + trust * learned[at])
 }
 
-// Each place costs as much as it trails the rival that leads it most, or 0 if none does.
-fn learned_costs(
-  nearby: [Place],
-  estimates: [Estimate],
-  drawn: [F64],
-  point: Point,
-  unit: F64,
-) -> List<F64> {
-  var learned = List.filled(nearby.size, 0.0)
-  for later in 0..nearby.size {
-    for earlier in 0..later {
-      (near, far) = if drawn[later] < drawn[earlier] { (later, earlier) } else { (earlier, later) }
-      boundary = Boundary {
-        near: Contender { place: nearby[near], learned: estimates[near] },
-        far: Contender { place: nearby[far], learned: estimates[far] },
-        unit,
-      }
-
-      lead = boundary.lead(point)
-      learned[near] = max(learned[near], -lead)
-      learned[far] = max(learned[far], lead)
+// Each contender costs as much as it trails the rival that leads it most, or 0 if none does.
+fn learned_costs(contenders: [Contender], point: Point, unit: F64) -> List<F64> {
+  var learned = List.filled(contenders.size, 0.0)
+  for second in 0..contenders.size {
+    for first in 0..second {
+      ahead = lead(contenders[first], contenders[second], point, unit)
+      learned[first] = max(learned[first], -ahead)
+      learned[second] = max(learned[second], ahead)
     }
   }
 
