@@ -156,7 +156,7 @@ pub fn Layout.contenders(self, point: Point) -> List<Place> {
   claim identical(result, @places.filter(place => @is_contender(place, point)))
   claim result.is_empty() == @places.all(place => not place.reach.contains(point))
 
-  nearby = @near(point)
+  var nearby = @near(point)
   smallest = nearby.min_by(place => place.margin) else return []
   shortest = smallest.margin
   prove every other in @places {
@@ -189,7 +189,8 @@ pub fn Layout.contenders(self, point: Point) -> List<Place> {
   prove smallest.reach.contains(point) and smallest.reaches_by_its_margin()
   prove smallest.target.bounds.grown(shortest).contains(point)
 
-  nearby.filter(place => place.target.bounds.grown(shortest).contains(point))
+  nearby.retain(place => place.target.bounds.grown(shortest).contains(point))
+  nearby
 }
 
 pub spec fn Layout.is_contender(self, place: Place, point: Point) -> Bool {
