@@ -50,3 +50,20 @@ test "zones at their limits give sound likelihoods, and leave centers and reache
   expect (selected.likelihood + choice.runners_up[0].likelihood).is_near(1.0, 1e-12)
   expect learner.choose(Point { x: 0.0, y: side }).selected is none
 }
+
+test "a boundary between very unequal targets gives sound likelihoods, whatever has been learned" {
+  (mean, variance) = each((0.0, 0.0), (10.0, 0.0), (-10.0, 0.0), (0.0, 100.0))
+  axis = "\{\"weight\":{each(1e-300, 1e15)},\"mean\":{mean},\"variance\":{variance}}"
+  entries = [("small", 0), ("large", each(0, 1 << 53))].map(((id, corrections)) => {
+    counts = "\"taps\":{1 << 53},\"corrections\":{corrections}"
+    "[\{\"target\":\"{id}\",\"hand\":\"unknown\"},\{{counts},\"x\":{axis},\"y\":{axis}}]"
+  })
+
+  (width, height) = each((1e9, 1e9), (1e9, 1e-6), (1e-6, 1e9))
+  var learner =
+    Learner([box("small", -1e-6, 0.0, 1e-6, 1e-6), box("large", 0.0, 0.0, width, height)])
+  learner.load("\{\"evidence\":[{entries.join(",")}]}")
+  choice = learner.choose(Point { x: each(-1e-7, 1e-7), y: 1e-7 })
+  selected = choice.selected else panic("the tap is within reach")
+  expect (selected.likelihood + choice.runners_up[0].likelihood).is_near(1.0, 1e-12)
+}

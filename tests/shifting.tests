@@ -58,3 +58,13 @@ test "a disabled target's boundary is learned like any other" {
   expect selected_at(learner, on_row(46.0)) == "a"
   expect selected_at(learner, on_row(49.0)) is none
 }
+
+test "a key that's used far more than its neighbor is no likelier for it" {
+  var learner = Learner(row("ab"))
+
+  // Both are tapped as loosely as a stranger would.
+  practice(edit learner, [10.0, 30.0], 500)
+  practice(edit learner, [50.0, 70.0], each(0, 1, 10, 500))
+  choice = learner.choose(on_row(40.0))
+  expect (choice.selected?.likelihood else 0.0).is_near(0.5, 0.01)
+}
