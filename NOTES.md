@@ -1,7 +1,10 @@
 # Notes
 
 ## Open questions
-None.
+- Should every one-off target be able to win back a spot? The ticket on good aim says that a spot
+  that keeps being corrected comes back, but rule 11 keeps corrections from being stored under a
+  one-off id, and a target that's too large for a zone teaches none. So rule 11 stands: such a
+  target, or any one-off with no screen, can't win back what a neighbor's misses took.
 
 ## Rules that must always hold
 These hold across any changes of layout or screen, whatever the zones have learned, and whatever a

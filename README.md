@@ -66,11 +66,16 @@ fn main() {
 | `redo_window` | 3s | How soon after an undo the next tap can be its correction |
 | `memory` | 100 | How many taps a target or a zone remembers for each hand before older ones fade |
 
-A tap takes about 4 µs among 36 targets, and 0.5 ms among 10,000. Zones add about 0.5 µs. Checking a layout, as `Learner` and `set_layout` do, compares every pair of targets, which takes 0.2 s for 10,000.
+A tap takes about 6 µs among 36 targets, and 0.5 ms among 10,000. Zones add about 0.5 µs. A tap weighs each pair of its contenders, so one on a pile of 2,500 overlapping targets takes 0.2 s. Checking a layout, as `Learner` and `set_layout` do, compares every pair of targets, which takes 0.2 s for 10,000.
 
 demo/main.stet puts a simulated typist at a keyboard, and their typos fall from about 8% to under 1%. Build it with `stet build demo/main.stet -o tmp/demo`, and run `tmp/demo`.
 
-## Misses that are never undone
+## How boundaries move
+- A boundary starts where it's drawn, and moves the way that a person misses. Once the targets on both sides have taps of their own, it also goes by how tightly each is tapped, and how large it is.
+- Where someone presses along a row doesn't move its top and bottom edges, and the same goes for a column's sides. Someone who lands low is helped all along the row.
+- Corrections to a target put its edges back where they're drawn. They can also win it a spot that's drawn on a neighbor.
+
+### Misses that are never undone
 A miss that's left standing can't be told from a tap that was meant, so it teaches the target that it selected. If a neighbor is seldom wanted, misses are most of what it learns from, and it can take a busy button's edge as far in as the protected center. That's a quarter of the button on each such side. A simulated person who aims true at the middle one of three buttons, and never undoes anything, goes from 1.3% wrong to about 15%, or 12% with a screen.
 
 Corrections win that back. If that person corrects even half of their misses, they stay at about 1.3%. An edge that has been lost takes up to 110 corrections to come back in full, with the default `memory`, and five more for each correction that the neighbor has ever had. A one-off target's corrections are counted in its zone, so it can't win an edge back if there's no screen, or if it's too large to teach a zone.
@@ -192,7 +197,7 @@ These rules go by the layout, the screen and the one-off marks as they were at t
 - Which tap is paired with an undone one as its redo, and that a correction waits until that redo is accepted, by examples and against a plain model, with and without hints and changes of layout, screen and one-off marks (tests/sessions.tests). Generated words are also deleted and retyped (tests/retyping.tests).
 - The offsets, spreads, scores and likelihoods, the sharing among neighbors, what targets take from zones and the flag for close calls, by examples and against a plain model on generated layouts and settings (tests/statistics.tests). That includes what `habit` returns. What `zone_habit` returns is compared with the model of sessions.
 - That a hint makes a target five times as likely in what's reported, against the same model, and that order, repeats and unknown ids make no difference (tests/hinting.tests).
-- That with no hint, the scores are what they were before there were hints.
+- On generated layouts, that where someone presses along a row changes no choice between rows and loses the row neither end (tests/rows.tests), that perfect aim at one target or at one-off ones moves no boundary (tests/true_aim.tests), and that a spot that keeps being corrected comes back (tests/winning_back.tests).
 - That a new learner splits a gap between targets down its middle, and that faint evidence moves no boundary far, even where targets overlap.
 - That learning helps simulated people, even on a list that scrolls after each tap, and on feeds whose targets are always new (tests/feeds.tests). It hasn't been tried on recordings of real ones.
 - That a saved profile loads as it was, and that one that's cut short or has impossible numbers is refused. There's no checksum, so other damage isn't noticed, and a missing number counts as 0.
