@@ -68,8 +68,8 @@ tap's hint says.
   doesn't move it, if either is over three times as long that way as the other way, or if they share
   over 80% of the shorter one's side. Between other staggered targets, such as keys, it does.
 - Until both of two targets have taps of their own, the boundary between them is the drawn one, moved
-  by their offsets, and their spreads don't move it. A larger target's offset counts only where it's
-  farther from the smaller one's than half the difference in their sizes.
+  by their offsets, and their spreads alone don't move it. A larger target's offset counts only
+  where it's farther from the smaller one's than half the difference in their sizes.
 - A target that's over three times as long one way as the other lends its neighbors no offset or
   spread in that direction. Where it's pressed that way loses it neither end, unless the presses are
   within half its shorter side of the other end. `habit` still reports where they land.

@@ -159,35 +159,7 @@ pub fn Layout.contenders(self, point: Point) -> List<Place> {
   var nearby = @near(point)
   smallest = nearby.min_by(place => place.margin) else return []
   shortest = smallest.margin
-  prove every other in @places {
-    if other.reach.contains(point) { shortest <= other.margin }
-  }
-
-  prove every place in @places {
-    every other in @places {
-      if other.reach.contains(point) and place.target.bounds.is_within(point, shortest) {
-        place.target.bounds.is_within(point, other.margin)
-      }
-    }
-  } by {
-    if other.reach.contains(point) {
-      wider_margin_holds(place.target.bounds, point, shortest, other.margin)
-    }
-  }
-
-  prove every place in @places {
-    @is_contender(place, point)
-      == (place.reach.contains(point) and place.target.bounds.grown(shortest).contains(point))
-  }
-
-  proof filter_twice(
-    @places,
-    place => place.reach.contains(point),
-    place => place.target.bounds.grown(shortest).contains(point),
-    place => @is_contender(place, point),
-  )
-  prove smallest.reach.contains(point) and smallest.reaches_by_its_margin()
-  prove smallest.target.bounds.grown(shortest).contains(point)
+  proof shortest_reach_decides(self, point, smallest)
 
   nearby.retain(place => place.target.bounds.grown(shortest).contains(point))
   nearby
@@ -197,6 +169,46 @@ pub spec fn Layout.is_contender(self, place: Place, point: Point) -> Bool {
   place.reach.contains(point) and every other in @places {
     if other.reach.contains(point) { place.target.bounds.is_within(point, other.margin) }
   }
+}
+
+// To be within the shortest reach is to be within them all, and the place that has it always is.
+proof fn shortest_reach_decides(layout: Layout, point: Point, smallest: Place) {
+  spec nearby = layout.places.filter(place => place.reach.contains(point))
+
+  require any place in nearby { identical(place, smallest) }
+  require every place in nearby { smallest.margin <= place.margin }
+
+  claim smallest.target.bounds.grown(smallest.margin).contains(point)
+  claim identical(
+    nearby.filter(place => place.target.bounds.grown(smallest.margin).contains(point)),
+    layout.places.filter(place => layout.is_contender(place, point)),
+  )
+
+  prove smallest.reach.contains(point) and smallest.reaches_by_its_margin()
+  prove every place in layout.places {
+    every other in layout.places {
+      if other.reach.contains(point) and place.target.bounds.is_within(point, smallest.margin) {
+        place.target.bounds.is_within(point, other.margin)
+      }
+    }
+  } by {
+    if other.reach.contains(point) {
+      wider_margin_holds(place.target.bounds, point, smallest.margin, other.margin)
+    }
+  }
+
+  prove every place in layout.places {
+    layout.is_contender(place, point)
+      == (place.reach.contains(point)
+        and place.target.bounds.grown(smallest.margin).contains(point))
+  }
+
+  filter_twice(
+    layout.places,
+    place => place.reach.contains(point),
+    place => place.target.bounds.grown(smallest.margin).contains(point),
+    place => layout.is_contender(place, point),
+  )
 }
 
 pub proof fn filter_twice(
