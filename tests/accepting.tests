@@ -66,3 +66,11 @@ test "a timestamp far in the future doesn't stop later taps from being held and 
   learner.settle(5s)
   expect taught(learner, "ab") == [0, 1]
 }
+
+test "a timestamp far in the future makes the taps before it final" {
+  var learner = Learner(row("ab"))
+  first = learner.tap(on_row(41.0), 0s, :right)
+  _ = learner.tap(on_row(20.0), 1000h, :right)
+  expect not learner.undo(first.id, 1s)
+  expect learner.habit("a", :right).taps == 0 and learner.habit("b", :right).taps == 1
+}

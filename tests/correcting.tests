@@ -49,6 +49,18 @@ test "a redo that's undone too corrects nothing" {
   expect taught(learner, "abcd") == [0, 0, 0, 0]
 }
 
+test "of two misses in a row, only the second is corrected" {
+  var learner = Learner(row("ab"))
+  expect learner.undo(learner.tap(on_row(41.0), 0s, :right).id, 1s)
+  expect learner.undo(learner.tap(on_row(42.0), 2s, :right).id, 3s)
+  _ = learner.tap(on_row(34.0), 4s, :right)
+  learner.settle(10s)
+  habit = learner.habit("a", :right)
+  expect habit.taps == 2 and habit.corrections == 1
+  expect habit.offset.x.is_near(6.0, 1e-12) and habit.offset.y == 0.0
+  expect learner.habit("b", :right).taps == 0
+}
+
 test "a correction is measured from the target that was meant, on both axes" {
   var learner = Learner([key("bar", 0.0, 0.0, 200.0), key("below", 100.0, 40.0)])
   _ = learner.undo(learner.tap(Point { x: 112.0, y: 44.0 }, 0s).id, 1s)

@@ -1,4 +1,4 @@
-import aim { Hand, Learner, Point, Rect, Settings, Target }
+import aim { Choice, Hand, Learner, Point, Rect, Settings, Target }
 import random { Rng }
 
 pub const phone = Rect { x: 0.0, y: 0.0, width: 360.0, height: 720.0 }
@@ -147,4 +147,11 @@ pub fn Facing.box(self, id: Str, x: F64, y: F64, width: F64, height: F64) -> Tar
 pub fn middle_of(target: Target) -> Point {
   Rect { x, y, width, height } = target.bounds
   spot(x + width / 2.0, y + height / 2.0)
+}
+
+// The selection and then the runners-up, with their likelihoods to three places.
+pub fn summary(choice: Choice) -> Text {
+  selected = choice.selected.map(winner => "{winner.id} {winner.likelihood.to_fixed(3)}")
+  rivals = choice.runners_up.map(rival => ", {rival.id} {rival.likelihood.to_fixed(3)}")
+  (selected else "nothing") + rivals.join("") + if choice.is_close { ", close" } else { "" }
 }

@@ -1,18 +1,11 @@
 // Hints, which say which targets are expected.
 
-import aim { Choice, Learner, Point, Settings, Target }
+import aim { Learner, Point, Settings, Target }
 import random { Rng }
-import ./helpers { key, on_phone, on_row, one_off, row, scattered, somewhere_near }
+import ./helpers { key, on_phone, on_row, one_off, row, scattered, somewhere_near, summary }
 
 // There's a gap from 40 to 50.
 const apart: List<Target> = [key("a", 0.0), key("b", 50.0)]
-
-// The selection and then the runners-up, with their likelihoods to three places.
-fn summary(choice: Choice) -> Text {
-  selected = choice.selected.map(winner => "{winner.id} {winner.likelihood.to_fixed(3)}")
-  rivals = choice.runners_up.map(rival => ", {rival.id} {rival.likelihood.to_fixed(3)}")
-  (selected else "nothing") + rivals.join("") + if choice.is_close { ", close" } else { "" }
-}
 
 // The keys a and b touch at 40, and the right hand has tapped the middle of each.
 fn practiced() -> Learner {

@@ -1,7 +1,7 @@
 // A large target reaches a long way, but not for a tap that's near a smaller one.
 
 import aim { Learner, Target }
-import ./helpers { box, selected_at, spot, tap_by_turns }
+import ./helpers { box, key, selected_at, spot, summary, tap_by_turns }
 
 fn button_and_photo(photo_y: F64 = 140.0) -> List<Target> {
   [box("button", 160.0, 0.0, 40.0, 40.0), box("photo", 0.0, photo_y, 360.0, 360.0)]
@@ -34,4 +34,15 @@ test "a miss can still be corrected to a target that it couldn't have selected" 
   _ = learner.tap(spot(180.0, 320.0), 2s, :right)
   learner.settle(10s)
   expect learner.habit("photo", :right).corrections == 1
+}
+
+test "a card alone has all of its reach, and a disabled button cuts that short" {
+  card = box("card", 0.0, 0.0, 360.0, 360.0)
+  var learner = Learner([card])
+  expect summary(learner.choose(spot(180.0, 630.0), :right)) == "card 1.000"
+  expect summary(learner.choose(spot(180.0, 631.0), :right)) == "nothing"
+
+  learner.set_layout([card, Target { ..key("button", 160.0, 640.0), is_enabled: false }])
+  expect summary(learner.choose(spot(180.0, 609.0), :right)) == "card 1.000"
+  expect summary(learner.choose(spot(180.0, 610.0), :right)) == "nothing"
 }

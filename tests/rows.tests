@@ -2,7 +2,7 @@
 
 import aim { Learner, Point, Rect, Settings, Target }
 import random { Rng }
-import ./helpers { Facing, any_facing, between, phone, selected_at, spot, tap_by_turns }
+import ./helpers { Facing, any_facing, between, key, phone, selected_at, spot, tap_by_turns }
 
 fn three_rows(facing: Facing) -> List<Target> {
   List.filled_by(3, at => facing.box("row{at}", 0.0, 44.0 * F64(at), 360.0, 44.0))
@@ -139,4 +139,11 @@ test "pressing rows anywhere along them loses them no tap, and gives no button a
       expect selected_at(learner, point, :right) == "{at}"
     }
   }
+}
+
+test "a label at one end costs a target its other end, unless that's longer than 3 to 1" {
+  (width, id) = each((120.0, "b"), (121.0, "a"))
+  var learner = Learner([key("a", 0.0, width: width), key("b", width, width: width)])
+  tap_by_turns(edit learner, [spot(25.0, 20.0), spot(width + 25.0, 20.0)], 100)
+  expect selected_at(learner, spot(110.0, 20.0), :right) == id
 }

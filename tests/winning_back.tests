@@ -4,7 +4,7 @@ import aim { Learner, Point, Rect, Settings, Target }
 import random { Rng }
 import ./helpers {
   key, middle_of, on_phone, on_row, one_off, phone, row, scattered, selected_at, somewhere_near,
-  spot, tap_by_turns,
+  spot, summary, tap_by_turns,
 }
 
 // With no screen, and then on the phone.
@@ -92,6 +92,43 @@ test "corrections still win a spot that's drawn on a neighbor, even one that's u
     is_wrong = needs_correcting(edit learner, on_row(45.0), "a", on_row(35.0), 20s * time + 5s)
     expect time < 10 or not is_wrong
   }
+}
+
+test "six corrections win a spot back, but none do for a one-off button with no screen" {
+  (is_one_off, losses) = each((false, 6), (true, 50))
+  var learner = Learner([Target { ..key("a", 0.0), is_one_off }, key("b", 40.0)]), wrong = 0
+  tap_by_turns(edit learner, [on_row(41.0)], 20)
+  for time in 0..50 {
+    if needs_correcting(edit learner, on_row(35.0), "a", on_row(20.0), 200s + 10s * time) {
+      wrong += 1
+    }
+  }
+
+  expect wrong == losses
+}
+
+// One entry of a saved profile, for a target whose taps are spread as a stranger's are.
+fn saved_entry(id: Str, taps: Int, corrections: Int, mean_across: F64) -> Text {
+  x = "\{\"weight\":{taps},\"mean\":{mean_across},\"variance\":0.0625}"
+  y = "\{\"weight\":{taps},\"mean\":0,\"variance\":0.0625}"
+  evidence = "\{\"taps\":{taps},\"corrections\":{corrections},\"x\":{x},\"y\":{y}}"
+  "[\{\"target\":\"{id}\",\"hand\":\"right\"},{evidence}]"
+}
+
+test "an edge is all back at ten corrections more than its rival's taps, and each of theirs cancels five" {
+  (ours, theirs, answer) = each(
+    (0, 0, "b 0.732, a 0.268"),
+    (30, 6, "b 0.732, a 0.268"),
+    (29, 0, "a 0.561, b 0.439, close"),
+    (30, 0, "a 0.572, b 0.428, close"),
+    (35, 1, "a 0.572, b 0.428, close"),
+    (100, 0, "a 0.572, b 0.428, close"),
+  )
+
+  entries = [saved_entry("a", 100, ours, 0.0), saved_entry("b", 20, theirs, -0.4)]
+  var learner = Learner(row("ab"))
+  learner.load("\{\"evidence\":[{entries.join(",")}]}")
+  expect summary(learner.choose(on_row(39.0), :right)) == answer
 }
 
 test "in any layout, a spot that I keep correcting to the target it's drawn on comes back" (
