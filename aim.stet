@@ -139,7 +139,7 @@ pub fn Learner.set_enabled(edit self, id: Str, is_enabled: Bool) fails UnknownTa
 // expected, and counts as five times as likely for this call.
 pub fn Learner.choose(self, point: Point, hand: Hand = :unknown, hint: [Text] = []) -> Choice {
   claim is_safe(result, @layout, point)
-  claim names_nothing_far(result, @layout.places, point)
+  claim names_nothing_far(result, @layout, point)
   claim is_likeliest(result, @profile, @layout, @screen, point, hand, hint)
   claim if @profile.knows_nothing_of(hand) { goes_by_drawing(result, @layout.places, point) }
 
@@ -171,7 +171,7 @@ pub fn Learner.tap(
 ) -> Tap {
   claim identical(result.choice, @choose(point, hand, hint))
   claim is_safe(result.choice, @layout, point)
-  claim names_nothing_far(result.choice, @layout.places, point)
+  claim names_nothing_far(result.choice, @layout, point)
   claim is_likeliest(result.choice, @profile, @layout, @screen, point, hand, hint)
   claim if @profile.knows_nothing_of(hand) { goes_by_drawing(result.choice, @layout.places, point) }
   claim if result.choice.selected is some(selected) {

@@ -16,11 +16,11 @@ pub spec fn is_safe(choice: Choice, layout: Layout, point: Point) -> Bool {
 }
 
 // A tap is never given a target that's farther away than any reach that the tap is within.
-pub spec fn names_nothing_far(choice: Choice, places: [Place], point: Point) -> Bool {
-  every named in places {
-    every other in places {
+pub spec fn names_nothing_far(choice: Choice, layout: Layout, point: Point) -> Bool {
+  every named in layout.places {
+    every other in layout.places {
       if choice.names(named.target.id) and other.reach.contains(point) {
-        named.target.bounds.is_within(point, other.margin)
+        named.target.bounds.is_within(point, layout.margin_of(other))
       }
     }
   }
@@ -85,11 +85,11 @@ pub proof fn drawn_places_contend(layout: Layout, point: Point) {
   prove every place in layout.places {
     every other in layout.places {
       if place.target.bounds.is_drawn_at(point) {
-        place.target.bounds.is_within(point, other.margin)
+        place.target.bounds.is_within(point, layout.margin_of(other))
       }
     }
   } by {
-    geometry.wider_margin_holds(place.target.bounds, point, 0.0, other.margin)
+    geometry.wider_margin_holds(place.target.bounds, point, 0.0, layout.margin_of(other))
   }
 
   filter_twice(

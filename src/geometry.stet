@@ -72,13 +72,7 @@ fn middle_part(start: F64, length: F64, fraction: F64) -> (F64, F64) {
   (min(start + inset, midpoint), max(start + length - inset, midpoint))
 }
 
-// The rectangle and a margin around it, which is this multiple of its shorter side.
-internal fn Rect.with_margin(self, multiple: F64) -> Area {
-  claim if @is_in_range() and 0.0 <= multiple <= 4.0 { result.is_reach_of(self, multiple) }
-
-  @grown(multiple * @shorter_side())
-}
-
+// The rectangle and a margin around it.
 internal fn Rect.grown(self, margin: F64) -> Area {
   Area {
     left: @x - margin,
@@ -94,10 +88,6 @@ internal data Area { left: F64, top: F64, right: F64, bottom: F64 }
 
 internal fn Area.contains(self, point: Point) -> Bool {
   @left <= point.x <= @right and @top <= point.y <= @bottom
-}
-
-internal spec fn Area.covers(self, other: Area) -> Bool {
-  @left <= other.left and other.right <= @right and @top <= other.top and other.bottom <= @bottom
 }
 
 internal fn Area.overlaps(self, other: Area) -> Bool {

@@ -28,9 +28,9 @@ LayoutError is Shown {
   }
 }
 
-// A tap in `center` always goes to this target, and one outside `reach` never does. That goes
-// `margin` past each edge. `showing` has the parts of it that no earlier target is drawn over.
-pub data Place { target: Target, center: Area, reach: Area, margin: F64, showing: List<Area> }
+// A tap in `center` always goes to this target, and one outside `reach` never does. `showing` has
+// the parts of it that no earlier target is drawn over.
+pub data Place { target: Target, center: Area, reach: Area, showing: List<Area> }
 
 // Only what shows of a target counts. Otherwise it would tie with one that's drawn over it, and the
 // faintest evidence would decide their whole overlap.
@@ -44,21 +44,14 @@ pub fn Place.distance_to(self, point: Point) -> F64 {
 pub type Fraction = F64 where 0.0 < it < 1.0
 pub type Reach = F64 where 0.0 <= it <= 4.0
 
-pub type Layout { pub readonly places: List<Place> }
-  claim are_distinct(@places)
-  claim every place in @places { place.reach.covers(place.center) }
-  claim every place in @places { place.target.bounds.lies_between(place.center, place.reach) }
-  claim every place in @places { place.reaches_by_its_margin() }
+// How far a target's reach goes past each of its edges, in the layout's units.
+fn margin_for(target: Target, reach: Reach) -> F64 { reach * target.bounds.shorter_side() }
 
-pub spec fn Place.reaches_by_its_margin(self) -> Bool {
-  Rect { x, y, width, height } = @target.bounds
-  @target.bounds.is_in_range()
-    and 0.0 <= @margin <= 4e9
-    and @reach.left == x - @margin
-    and @reach.top == y - @margin
-    and @reach.right == x + width + @margin
-    and @reach.bottom == y + height + @margin
-}
+pub type Layout { pub readonly places: List<Place>, reach: Reach }
+  claim are_distinct(@places)
+  claim every place in @places { place.target.bounds.is_in_range() }
+  claim every place in @places { place.reach.is_reach_of(place.target.bounds, @reach) }
+  claim every place in @places { place.target.bounds.lies_between(place.center, place.reach) }
 
 // No two places share an id, or any point of their centers.
 pub spec fn are_distinct(places: [Place]) -> Bool {
@@ -98,11 +91,11 @@ pub fn Layout.new(targets: [Target], protected_fraction: Fraction, reach: Reach)
     }
 
     showing = uncovered(target.bounds.area(), places)
-    margin = reach * target.bounds.shorter_side()
-    places.push(Place { target, center, reach: target.bounds.with_margin(reach), margin, showing })
+    margin = margin_for(target, reach)
+    places.push(Place { target, center, reach: target.bounds.grown(margin), showing })
   }
 
-  Layout { places }
+  Layout { places, reach }
 }
 
 fn uncovered(area: Area, above: [Place]) -> List<Area> {
@@ -125,17 +118,16 @@ pub spec fn is_usable(targets: [Target], fraction: F64) -> Bool {
 }
 
 pub spec fn Layout.is_made_of(self, targets: [Target], fraction: F64, reach: F64) -> Bool {
-  @places.size == targets.size
+  identical(@reach, reach)
+    and @places.size == targets.size
     and every at, place in @places { place.is_made_of(targets[at], fraction, reach) }
 }
 
 spec fn Place.is_made_of(self, target: Target, fraction: F64, reach: F64) -> Bool {
   identical(@target, target)
     and identical(@center, target.bounds.middle(fraction))
-    and identical(@reach, target.bounds.with_margin(reach))
     and @center.is_center_of(target.bounds, fraction)
     and @reach.is_reach_of(target.bounds, reach)
-    and identical(@margin, reach * min(target.bounds.width, target.bounds.height))
 }
 
 pub fn Layout.place(self, id: Str) -> read Place? {
@@ -157,8 +149,8 @@ pub fn Layout.contenders(self, point: Point) -> List<Place> {
   claim result.is_empty() == @places.all(place => not place.reach.contains(point))
 
   var nearby = @near(point)
-  smallest = nearby.min_by(place => place.margin) else return []
-  shortest = smallest.margin
+  smallest = nearby.min_by(place => margin_for(place.target, @reach)) else return []
+  shortest = margin_for(smallest.target, @reach)
   proof shortest_reach_decides(self, point, smallest)
 
   nearby.retain(place => place.target.bounds.grown(shortest).contains(point))
@@ -167,46 +159,51 @@ pub fn Layout.contenders(self, point: Point) -> List<Place> {
 
 pub spec fn Layout.is_contender(self, place: Place, point: Point) -> Bool {
   place.reach.contains(point) and every other in @places {
-    if other.reach.contains(point) { place.target.bounds.is_within(point, other.margin) }
+    if other.reach.contains(point) { place.target.bounds.is_within(point, @margin_of(other)) }
   }
+}
+
+pub spec fn Layout.margin_of(self, place: Place) -> F64 {
+  @reach * min(place.target.bounds.width, place.target.bounds.height)
 }
 
 // To be within the shortest reach is to be within them all, and the place that has it always is.
 proof fn shortest_reach_decides(layout: Layout, point: Point, smallest: Place) {
   spec nearby = layout.places.filter(place => place.reach.contains(point))
+  spec shortest = layout.margin_of(smallest)
 
   require any place in nearby { identical(place, smallest) }
-  require every place in nearby { smallest.margin <= place.margin }
+  require every place in nearby { shortest <= layout.margin_of(place) }
 
-  claim smallest.target.bounds.grown(smallest.margin).contains(point)
+  claim smallest.target.bounds.grown(shortest).contains(point)
   claim identical(
-    nearby.filter(place => place.target.bounds.grown(smallest.margin).contains(point)),
+    nearby.filter(place => place.target.bounds.grown(shortest).contains(point)),
     layout.places.filter(place => layout.is_contender(place, point)),
   )
 
-  prove smallest.reach.contains(point) and smallest.reaches_by_its_margin()
+  prove smallest.reach.contains(point)
+    and smallest.reach.is_reach_of(smallest.target.bounds, layout.reach)
   prove every place in layout.places {
     every other in layout.places {
-      if other.reach.contains(point) and place.target.bounds.is_within(point, smallest.margin) {
-        place.target.bounds.is_within(point, other.margin)
+      if other.reach.contains(point) and place.target.bounds.is_within(point, shortest) {
+        place.target.bounds.is_within(point, layout.margin_of(other))
       }
     }
   } by {
     if other.reach.contains(point) {
-      wider_margin_holds(place.target.bounds, point, smallest.margin, other.margin)
+      wider_margin_holds(place.target.bounds, point, shortest, layout.margin_of(other))
     }
   }
 
   prove every place in layout.places {
     layout.is_contender(place, point)
-      == (place.reach.contains(point)
-        and place.target.bounds.grown(smallest.margin).contains(point))
+      == (place.reach.contains(point) and place.target.bounds.grown(shortest).contains(point))
   }
 
   filter_twice(
     layout.places,
     place => place.reach.contains(point),
-    place => place.target.bounds.grown(smallest.margin).contains(point),
+    place => place.target.bounds.grown(shortest).contains(point),
     place => layout.is_contender(place, point),
   )
 }
@@ -241,14 +238,16 @@ pub spec fn Layout.differs_only_in_enabling(
   id: Str,
   is_enabled: Bool,
 ) -> Bool {
-  @places.size == before.places.size and every at, was in before.places {
-    identical(
-      @places[at],
-      if was.target.id == id {
-        Place { ..was, target: Target { ..was.target, is_enabled } }
-      } else {
-        was
-      },
-    )
-  }
+  identical(@reach, before.reach)
+    and @places.size == before.places.size
+    and every at, was in before.places {
+      identical(
+        @places[at],
+        if was.target.id == id {
+          Place { ..was, target: Target { ..was.target, is_enabled } }
+        } else {
+          was
+        },
+      )
+    }
 }
