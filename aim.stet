@@ -143,16 +143,16 @@ pub fn Learner.choose(self, point: Point, hand: Hand = :unknown, hint: [Text] = 
   claim is_likeliest(result, @profile, @layout, @screen, point, hand, hint)
   claim if @profile.knows_nothing_of(hand) { goes_by_drawing(result, @layout.places, point) }
 
-  nearby = @layout.contenders(point)
+  contenders = @layout.contenders(point)
   proof choice.drawn_places_contend(@layout, point)
-  plain = scoring.costs(@profile, @layout, @screen, nearby, point, hand)
-  costs = scoring.with_hint(plain, nearby, hint)
+  plain = scoring.costs(@profile, @layout, @screen, contenders, point, hand)
+  costs = scoring.with_hint(plain, contenders, hint)
 
   // Until a hand has taught something, its tap selects the target that it's drawn on. The plain
   // costs see to that, but a hint could outweigh them.
   needs_pin = not hint.is_empty() and not @profile.has_learned_of(hand)
-  pinned = if needs_pin { scoring.topmost(nearby, point) } else { none }
-  decided = decide(nearby, costs, pinned, point, @settings.close_ratio)
+  pinned = if needs_pin { scoring.topmost(contenders, point) } else { none }
+  decided = decide(contenders, costs, pinned, point, @settings.close_ratio)
   prove if @profile.knows_nothing_of(hand) { goes_by_drawing(decided, @layout.places, point) } by {
     free_places_win(decided, @layout, costs, pinned, point)
   }
@@ -182,7 +182,7 @@ pub fn Learner.tap(
         hand,
         at: now,
         place,
-        nearby: @layout.near(point),
+        in_reach: @layout.in_reach(point),
         screen: @screen,
       })
     }
@@ -201,7 +201,7 @@ pub fn Learner.tap(
   })
 
   // A miss can be corrected to any target that had it within reach, even one that didn't contend.
-  Tap { id: @history.record(point, hand, now, place, @layout.near(point), @screen), choice }
+  Tap { id: @history.record(point, hand, now, place, @layout.in_reach(point), @screen), choice }
 }
 
 // Reports that a tap was undone. Returns false if that's too late to affect what's learned, or if
@@ -270,12 +270,13 @@ pub fn Learner.load(edit self, saved: Str) fails BadProfile {
 
 // With no hint, the whole answer comes from the plain costs.
 pub proof fn empty_hint_changes_nothing(learner: Learner, point: Point, hand: Hand) {
-  spec nearby = learner.layout.contenders(point)
-  spec plain = scoring.costs(learner.profile, learner.layout, learner.screen, nearby, point, hand)
+  spec contenders = learner.layout.contenders(point)
+  spec plain =
+    scoring.costs(learner.profile, learner.layout, learner.screen, contenders, point, hand)
 
   claim identical(
     learner.choose(point, hand, []),
-    decide(nearby, plain, none, point, learner.settings.close_ratio),
+    decide(contenders, plain, none, point, learner.settings.close_ratio),
   )
 }
 
@@ -295,16 +296,21 @@ pub proof fn expecting_keeps_tap(
     learner.choose(point, hand, wider).selected?.id == id
   }
 
-  nearby = learner.layout.contenders(point)
-  plain = scoring.costs(learner.profile, learner.layout, learner.screen, nearby, point, hand)
-  before = scoring.with_hint(plain, nearby, hint)
-  after = scoring.with_hint(plain, nearby, wider)
-  pinned = if learner.profile.has_learned_of(hand) { none } else { scoring.topmost(nearby, point) }
+  contenders = learner.layout.contenders(point)
+  plain = scoring.costs(learner.profile, learner.layout, learner.screen, contenders, point, hand)
+  before = scoring.with_hint(plain, contenders, hint)
+  after = scoring.with_hint(plain, contenders, wider)
+  pinned = if learner.profile.has_learned_of(hand) {
+    none
+  } else {
+    scoring.topmost(contenders, point)
+  }
+
   first = learner.choose(point, hand, hint)
   second = learner.choose(point, hand, wider)
   prove if hint.is_empty() and pinned is some(top) { choice.is_first_lowest(plain, top) }
-  if choice.cheapest(before) is some(at) and nearby[at].target.id == id {
-    scoring.expecting_favors(plain, nearby, hint, wider, at)
+  if choice.cheapest(before) is some(at) and contenders[at].target.id == id {
+    scoring.expecting_favors(plain, contenders, hint, wider, at)
 
     // So the target still costs least.
     choice.lowest_stays_lowest(before, after, at)
@@ -322,14 +328,14 @@ spec fn is_likeliest(
   hand: Hand,
   hint: [Text],
 ) -> Bool {
-  nearby = layout.contenders(point)
-  plain = scoring.costs(profile, layout, screen, nearby, point, hand)
+  contenders = layout.contenders(point)
+  plain = scoring.costs(profile, layout, screen, contenders, point, hand)
   if hint.is_empty() {
-    return favors_lowest_cost(choice, nearby, plain, none, point)
+    return favors_lowest_cost(choice, contenders, plain, none, point)
   }
 
-  pinned = if profile.has_learned_of(hand) { none } else { scoring.topmost(nearby, point) }
-  favors_lowest_cost(choice, nearby, scoring.with_hint(plain, nearby, hint), pinned, point)
+  pinned = if profile.has_learned_of(hand) { none } else { scoring.topmost(contenders, point) }
+  favors_lowest_cost(choice, contenders, scoring.with_hint(plain, contenders, hint), pinned, point)
 }
 
 // Each target and zone has learned from each held tap that was due to teach it, once, and those are

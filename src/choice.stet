@@ -1,4 +1,4 @@
-// Decides what a tap selects, given the targets near it and what each of them costs.
+// Decides what a tap selects, given its contenders and what each of them costs.
 
 part choice_rules
 
@@ -20,30 +20,30 @@ pub data Choice {
 
 // A protected center wins first, then the place that the tap is `pinned` to, then the lowest cost.
 pub fn decide(
-  nearby: [Place],
+  contenders: [Place],
   costs: [F64],
   pinned: Size?,
   point: Point,
   close_ratio: F64,
 ) -> Choice {
-  require costs.size == nearby.size
-  require if pinned is some(at) { at < nearby.size }
-  proved require are_distinct(nearby)
+  require costs.size == contenders.size
+  require if pinned is some(at) { at < contenders.size }
+  proved require are_distinct(contenders)
 
-  claim result.honors_centers(nearby, point)
-  claim result.names_only_enabled(nearby)
-  claim favors_lowest_cost(result, nearby, costs, pinned, point)
+  claim result.honors_centers(contenders, point)
+  claim result.names_only_enabled(contenders)
+  claim favors_lowest_cost(result, contenders, costs, pinned, point)
   claim result.names_none_twice()
   claim result.is_in_order()
-  claim every place in nearby {
+  claim every place in contenders {
     if place.target.is_enabled { result.names(place.target.id) }
   }
 
-  claim if not nearby.is_empty() and nearby.all(place => place.target.is_enabled) {
+  claim if not contenders.is_empty() and contenders.all(place => place.target.is_enabled) {
     result.selected is not none
   }
 
-  protected = nearby.find_where(place => place.center.contains(point))
+  protected = contenders.find_where(place => place.center.contains(point))
   winner = protected
     else pinned
     else cheapest(costs)
@@ -51,11 +51,11 @@ pub fn decide(
 
   likelihoods = likelihoods_of(costs)
   var selected: Candidate? = none, runners_up = List<Candidate>()
-  for at, place in nearby {
-    invariant (selected is not none) == (winner < at and nearby[winner].target.is_enabled)
-    invariant if selected is some(found) { found.id == nearby[winner].target.id }
+  for at, place in contenders {
+    invariant (selected is not none) == (winner < at and contenders[winner].target.is_enabled)
+    invariant if selected is some(found) { found.id == contenders[winner].target.id }
     invariant every rival in runners_up {
-      any seen in 0..at { seen != winner and nearby[seen].target.id == rival.id }
+      any seen in 0..at { seen != winner and contenders[seen].target.id == rival.id }
     }
 
     invariant every i, a in runners_up {
@@ -63,8 +63,8 @@ pub fn decide(
     }
 
     invariant every seen in 0..at {
-      if seen != winner and nearby[seen].target.is_enabled {
-        any rival in runners_up { rival.id == nearby[seen].target.id }
+      if seen != winner and contenders[seen].target.is_enabled {
+        any rival in runners_up { rival.id == contenders[seen].target.id }
       }
     }
 

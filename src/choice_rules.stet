@@ -51,22 +51,22 @@ pub proof fn free_places_win(
   pinned: Size?,
   point: Point,
 ) {
-  spec nearby = layout.places.filter(place => layout.is_contender(place, point))
+  spec contenders = layout.places.filter(place => layout.is_contender(place, point))
 
   require choice.honors_centers(layout.places, point)
-  require favors_lowest_cost(choice, nearby, costs, pinned, point)
-  require (every at: Int { is_on_top(nearby, at, point) == (pinned == at) })
+  require favors_lowest_cost(choice, contenders, costs, pinned, point)
+  require (every at: Int { is_on_top(contenders, at, point) == (pinned == at) })
     or (pinned is none and every at, cost in costs {
-      if is_on_top(nearby, at, point) { cost == 0.0 } else { cost > 0.0 }
+      if is_on_top(contenders, at, point) { cost == 0.0 } else { cost > 0.0 }
     })
 
   claim goes_by_drawing(choice, layout.places, point)
 
   drawn_places_contend(layout, point)
-  if nearby.find_where(place => place.target.bounds.is_drawn_at(point)) is some(at) {
-    prove is_on_top(nearby, at, point)
+  if contenders.find_where(place => place.target.bounds.is_drawn_at(point)) is some(at) {
+    prove is_on_top(contenders, at, point)
     prove pinned == at or (pinned is none and is_first_lowest(costs, at))
-    prove identical(first_drawn_at(nearby, point), some(nearby[at]))
+    prove identical(first_drawn_at(contenders, point), some(contenders[at]))
   }
 }
 
@@ -154,26 +154,27 @@ pub proof fn winner_stays(
   point: Point,
   id: Text,
 ) {
-  spec nearby = layout.places.filter(place => layout.is_contender(place, point))
+  spec contenders = layout.places.filter(place => layout.is_contender(place, point))
 
-  require is_safe(first, layout, point) and favors_lowest_cost(first, nearby, before, pinned, point)
+  require is_safe(first, layout, point)
+    and favors_lowest_cost(first, contenders, before, pinned, point)
   require is_safe(second, layout, point)
-    and favors_lowest_cost(second, nearby, after, pinned, point)
-  require if pinned is some(at) { at < nearby.size }
-  require if cheapest(before) is some(at) and nearby[at].target.id == id {
+    and favors_lowest_cost(second, contenders, after, pinned, point)
+  require if pinned is some(at) { at < contenders.size }
+  require if cheapest(before) is some(at) and contenders[at].target.id == id {
     is_first_lowest(after, at)
   }
 
   claim if first.selects(id) { second.selects(id) }
 
   if not first.selects(id) { return }
-  if nearby.find_where(place => place.center.contains(point)) is some(at) {
-    prove first.goes_to(nearby[at]) and second.goes_to(nearby[at])
+  if contenders.find_where(place => place.center.contains(point)) is some(at) {
+    prove first.goes_to(contenders[at]) and second.goes_to(contenders[at])
   } else if pinned is some(at) {
-    prove first.goes_to(nearby[at]) and second.goes_to(nearby[at])
+    prove first.goes_to(contenders[at]) and second.goes_to(contenders[at])
   } else if cheapest(before) is some(at) {
     // The first went by cost, so this is the target, and it costs least in the second too.
-    prove first.goes_to(nearby[at]) and second.goes_to(nearby[at])
+    prove first.goes_to(contenders[at]) and second.goes_to(contenders[at])
   }
 }
 

@@ -13,15 +13,15 @@ pub type TapId = distinct Int
 
 pub type Window = Duration where it >= 0s
 
-// A tap that selected `place`. `nearby` has all the places that had it in their reach. They and the
-// screen are kept as they were at the time, since they may change before the tap is judged.
+// A tap that selected `place`. `in_reach` has all the places that had it in their reach. They and
+// the screen are kept as they were at the time, since they may change before the tap is judged.
 pub data Touch {
   id: TapId,
   point: Point,
   hand: Hand,
   at: Duration,
   place: Place,
-  nearby: List<Place>,
+  in_reach: List<Place>,
   screen: Screen?,
 }
 
@@ -49,7 +49,7 @@ fn Touch.zone_lesson_for(self, bounds: Rect) -> ZoneLesson? {
 // squarely on its own target, or the other was nowhere near it.
 fn Touch.missed_target(self, redo: Touch) -> Target? {
   if redo.place.target.id == @place.target.id or @place.center.contains(@point) { return none }
-  @nearby.first_where(place => place.target.id == redo.place.target.id)?.target
+  @in_reach.first_where(place => place.target.id == redo.place.target.id)?.target
 }
 
 // `missed` is the redo's target, as it was at the time of the miss.
@@ -91,7 +91,7 @@ pub type History {
     every j, b in @pending { i == j or a.touch.id != b.touch.id }
   }
 
-  claim every each in @pending { are_in_reach(each.touch.nearby, each.touch.point) }
+  claim every each in @pending { are_in_reach(each.touch.in_reach, each.touch.point) }
   claim every each in @pending {
     if each.fate is :corrected(redo, missed) {
       each.touch.could_be_meant_for(redo, missed) and Int(redo.id) < @next_id
@@ -109,10 +109,10 @@ pub fn History.record(
   hand: Hand,
   now: Duration,
   selected: Place?,
-  take nearby: List<Place>,
+  take in_reach: List<Place>,
   screen: Screen?,
 ) -> TapId {
-  proved require are_in_reach(nearby, point)
+  proved require are_in_reach(in_reach, point)
 
   claim @has_issued_just(result, old self)
   claim every was in old @pending {
@@ -120,7 +120,7 @@ pub fn History.record(
   }
 
   claim if selected is some(place) {
-    @holds(Touch { id: result, point, hand, at: now, place, nearby, screen })
+    @holds(Touch { id: result, point, hand, at: now, place, in_reach, screen })
   } else {
     @has_no_trace_of(result)
   }
@@ -128,7 +128,7 @@ pub fn History.record(
   id = TapId(@next_id)
   @next_id += 1
   place = selected else return id
-  touch = Touch { id, point, hand, at: now, place, nearby, screen }
+  touch = Touch { id, point, hand, at: now, place, in_reach, screen }
   if not place.target.is_undo_key {
     @pairing_ended_at = none
     @redo(touch)

@@ -133,7 +133,7 @@ spec fn Touch.could_be_meant_for(self, redo: Touch, missed: Target) -> Bool {
   redo.place.target.id != @place.target.id
     and not redo.place.target.is_undo_key
     and missed.id == redo.place.target.id
-    and (any place in @nearby {
+    and (any place in @in_reach {
       identical(place.target, missed) and place.reach.contains(@point)
     })
     and not @place.center.contains(@point)

@@ -134,7 +134,8 @@ pub fn Layout.place(self, id: Str) -> read Place? {
   @places.first_where(place => place.target.id == id)
 }
 
-pub fn Layout.near(self, point: Point) -> List<Place> {
+// The places that have a point within their reach, enabled or not.
+pub fn Layout.in_reach(self, point: Point) -> List<Place> {
   claim are_distinct(result)
   claim identical(result, @places.filter(place => place.reach.contains(point)))
 
@@ -148,13 +149,14 @@ pub fn Layout.contenders(self, point: Point) -> List<Place> {
   claim identical(result, @places.filter(place => @is_contender(place, point)))
   claim result.is_empty() == @places.all(place => not place.reach.contains(point))
 
-  var nearby = @near(point)
-  smallest = nearby.min_by(place => margin_for(place.target, @reach)) else return []
+  in_reach = @in_reach(point)
+  smallest = in_reach.min_by(place => margin_for(place.target, @reach)) else return []
   shortest = margin_for(smallest.target, @reach)
   proof shortest_reach_decides(self, point, smallest)
 
-  nearby.retain(place => place.target.bounds.grown(shortest).contains(point))
-  nearby
+  var contenders = take in_reach
+  contenders.retain(place => place.target.bounds.grown(shortest).contains(point))
+  contenders
 }
 
 pub spec fn Layout.is_contender(self, place: Place, point: Point) -> Bool {
@@ -169,15 +171,15 @@ pub spec fn Layout.margin_of(self, place: Place) -> F64 {
 
 // To be within the shortest reach is to be within them all, and the place that has it always is.
 proof fn shortest_reach_decides(layout: Layout, point: Point, smallest: Place) {
-  spec nearby = layout.places.filter(place => place.reach.contains(point))
+  spec in_reach = layout.places.filter(place => place.reach.contains(point))
   spec shortest = layout.margin_of(smallest)
 
-  require any place in nearby { identical(place, smallest) }
-  require every place in nearby { shortest <= layout.margin_of(place) }
+  require any place in in_reach { identical(place, smallest) }
+  require every place in in_reach { shortest <= layout.margin_of(place) }
 
   claim smallest.target.bounds.grown(shortest).contains(point)
   claim identical(
-    nearby.filter(place => place.target.bounds.grown(shortest).contains(point)),
+    in_reach.filter(place => place.target.bounds.grown(shortest).contains(point)),
     layout.places.filter(place => layout.is_contender(place, point)),
   )
 

@@ -15,7 +15,7 @@ const edge_steepness = 16.0
 // How many times as likely a target is for being expected.
 const expected_odds = 5.0
 
-// Returns a cost for each nearby place, which is its negative log likelihood, give or take a
+// Returns a cost for each contender, which is its negative log likelihood, give or take a
 // constant.
 //
 // A cost starts from the drawn shape, and moves over to the learned boundaries as evidence builds
@@ -24,27 +24,27 @@ pub fn costs(
   profile: Profile,
   layout: Layout,
   screen: Screen?,
-  nearby: [Place],
+  contenders: [Place],
   point: Point,
   hand: Hand,
 ) -> List<F64> {
-  claim result.size == nearby.size
+  claim result.size == contenders.size
   claim if not profile.has_learned_of(hand) {
     every at, cost in result {
-      if is_on_top(nearby, at, point) { cost == 0.0 } else { cost > 0.0 }
+      if is_on_top(contenders, at, point) { cost == 0.0 } else { cost > 0.0 }
     }
   }
 
-  estimates = nearby.map(place => estimate(profile, layout, screen, place.target, hand))
+  estimates = contenders.map(place => estimate(profile, layout, screen, place.target, hand))
 
   // All the targets share one trust and one unit, or their costs couldn't be compared.
   trust = estimates.map(learned => learned.trust).max() else return []
-  unit = nearby.map(place => place.target.bounds.shorter_side()).min() else return []
-  drawn = drawn_costs(nearby, point, unit)
+  unit = contenders.map(place => place.target.bounds.shorter_side()).min() else return []
+  drawn = drawn_costs(contenders, point, unit)
   if trust == 0.0 { return drawn }
-  contenders = List.filled_by(nearby.size, at => Contender(nearby[at], estimates[at], point))
-  learned = learned_costs(contenders, point, unit)
-  List.filled_by(nearby.size, at => (1.0 - trust) * drawn[at] + trust * learned[at])
+  informed = List.filled_by(contenders.size, at => Contender(contenders[at], estimates[at], point))
+  learned = learned_costs(informed, point, unit)
+  List.filled_by(contenders.size, at => (1.0 - trust) * drawn[at] + trust * learned[at])
 }
 
 // Each contender costs as much as it trails the rival that leads it most, or 0 if none does.
@@ -62,54 +62,54 @@ fn learned_costs(contenders: [Contender], point: Point, unit: F64) -> List<F64> 
 }
 
 // Lowers the cost of each place whose id is in the hint.
-pub fn with_hint(take plain: List<F64>, nearby: [Place], hint: [Text]) -> List<F64> {
-  require plain.size == nearby.size
+pub fn with_hint(take plain: List<F64>, contenders: [Place], hint: [Text]) -> List<F64> {
+  require plain.size == contenders.size
 
-  claim result.size == nearby.size
+  claim result.size == contenders.size
   claim every at, cost in old plain {
-    identical(result[at], if is_favored(nearby, hint, at) { cost - (5.0).ln() } else { cost })
+    identical(result[at], if is_favored(contenders, hint, at) { cost - (5.0).ln() } else { cost })
   }
 
   // Favoring all of them favors none, and lowering every cost would only add rounding.
-  if hint.is_empty() or nearby.all(place => hint.has(place.target.id)) { return plain }
-  List.filled_by(nearby.size, at => {
-    if hint.has(nearby[at].target.id) { plain[at] - expected_odds.ln() } else { plain[at] }
+  if hint.is_empty() or contenders.all(place => hint.has(place.target.id)) { return plain }
+  List.filled_by(contenders.size, at => {
+    if hint.has(contenders[at].target.id) { plain[at] - expected_odds.ln() } else { plain[at] }
   })
 }
 
-spec fn is_favored(nearby: [Place], hint: [Text], at: Int) -> Bool {
-  0 <= at < nearby.size
-    and hint.has(nearby[at].target.id)
-    and any other in nearby { not hint.has(other.target.id) }
+spec fn is_favored(contenders: [Place], hint: [Text], at: Int) -> Bool {
+  0 <= at < contenders.size
+    and hint.has(contenders[at].target.id)
+    and any other in contenders { not hint.has(other.target.id) }
 }
 
 // Adding a place's id to a hint never raises its cost, and never lowers another's.
 pub proof fn expecting_favors(
   plain: List<F64>,
-  nearby: [Place],
+  contenders: [Place],
   hint: [Text],
   wider: [Text],
   at: Size,
 ) {
-  require plain.size == nearby.size and at < nearby.size and are_distinct(nearby)
-  require wider.has(nearby[at].target.id) and every other in hint { wider.has(other) }
-  require every other in wider { other == nearby[at].target.id or hint.has(other) }
+  require plain.size == contenders.size and at < contenders.size and are_distinct(contenders)
+  require wider.has(contenders[at].target.id) and every other in hint { wider.has(other) }
+  require every other in wider { other == contenders[at].target.id or hint.has(other) }
 
-  spec before = with_hint(plain, nearby, hint)
-  spec after = with_hint(plain, nearby, wider)
+  spec before = with_hint(plain, contenders, hint)
+  spec after = with_hint(plain, contenders, wider)
 
   claim every other, cost in before {
     (cost.is_nan() and after[other].is_nan())
       or if other == at { after[other] <= cost } else { after[other] >= cost }
   }
 
-  prove every other, place in nearby {
+  prove every other, place in contenders {
     if other != at { hint.has(place.target.id) == wider.has(place.target.id) }
   }
 
-  prove if is_favored(nearby, hint, at) { is_favored(nearby, wider, at) }
-  prove every other in 0..nearby.size {
-    if other != at and is_favored(nearby, wider, other) { is_favored(nearby, hint, other) }
+  prove if is_favored(contenders, hint, at) { is_favored(contenders, wider, at) }
+  prove every other in 0..contenders.size {
+    if other != at and is_favored(contenders, wider, other) { is_favored(contenders, hint, other) }
   }
 
   prove every cost in plain {
@@ -117,14 +117,14 @@ pub proof fn expecting_favors(
   }
 }
 
-fn drawn_costs(nearby: [Place], point: Point, unit: F64) -> List<F64> {
-  claim result.size == nearby.size
+fn drawn_costs(contenders: [Place], point: Point, unit: F64) -> List<F64> {
+  claim result.size == contenders.size
   claim every at, cost in result {
-    if is_on_top(nearby, at, point) { cost == 0.0 } else { cost > 0.0 }
+    if is_on_top(contenders, at, point) { cost == 0.0 } else { cost > 0.0 }
   }
 
-  var drawn = nearby.map(place => cost_of_missing(place, point, unit))
-  if topmost(nearby, point) is some(top) { drawn[top] = 0.0 }
+  var drawn = contenders.map(place => cost_of_missing(place, point, unit))
+  if topmost(contenders, point) is some(top) { drawn[top] = 0.0 }
   drawn
 }
 

@@ -316,16 +316,17 @@ fn Model.rate(self, point: Point, hand: Hand, hint: [Text]) -> List<Rated> {
   )
 
   unit = in_reach.map(target => shorter_side(target.bounds)).min() else return []
-  nearby = in_reach.filter(target => is_within(target.bounds, point, 1.0, @settings.reach * unit))
+  contenders =
+    in_reach.filter(target => is_within(target.bounds, point, 1.0, @settings.reach * unit))
   var trust = 0.0
-  for target in nearby {
+  for target in contenders {
     across = @curve(target, hand, :across)
     down = @curve(target, hand, :down)
     weight = min(across.local_weight, down.local_weight) + max(across.zone_weight, down.zone_weight)
     trust = max(trust, (weight - 4.0) / weight)
   }
 
-  rivals = nearby.map(target => Rival {
+  rivals = contenders.map(target => Rival {
     target,
     across: @curve(target, hand, :across),
     down: @curve(target, hand, :down),
@@ -333,7 +334,7 @@ fn Model.rate(self, point: Point, hand: Hand, hint: [Text]) -> List<Rated> {
   })
 
   nearest_first = rivals.sorted_by(rival => @distance_to_showing(rival.target, point))
-  costs = nearby.map(target => {
+  costs = contenders.map(target => {
     var learned = 0.0
     for at, nearer in nearest_first {
       for farther in nearest_first[at + 1..] {
@@ -350,12 +351,13 @@ fn Model.rate(self, point: Point, hand: Hand, hint: [Text]) -> List<Rated> {
     trust * learned + (1.0 - trust) * 16.0 * @distance_to_showing(target, point) / unit
   })
 
-  odds = nearby.map(target => if hint.has(target.id) { 5.0 } else { 1.0 })
-  weights =
-    List.filled_by(nearby.size, at => { odds[at] / costs.sum(cost => (costs[at] - cost).exp()) })
+  odds = contenders.map(target => if hint.has(target.id) { 5.0 } else { 1.0 })
+  weights = List.filled_by(contenders.size, at => {
+    odds[at] / costs.sum(cost => (costs[at] - cost).exp())
+  })
 
-  rated = List.filled_by(nearby.size, at => Rated {
-    target: nearby[at],
+  rated = List.filled_by(contenders.size, at => Rated {
+    target: contenders[at],
     likelihood: weights[at] / weights.sum(),
     cost: costs[at] - odds[at].ln(),
   })
