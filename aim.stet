@@ -8,7 +8,7 @@ import ./src/choice {
 import ./src/estimate { estimate }
 import ./src/geometry
 import ./src/history { History, Touch, Windows }
-import ./src/layout { Layout, is_usable }
+import ./src/layout { Layout, drawn_places_contend, is_usable }
 import ./src/profile { Evidence, Key, Profile, ZoneKey }
 import ./src/scoring
 import ./src/screen { Screen, can_be_screen }
@@ -144,7 +144,7 @@ pub fn Learner.choose(self, point: Point, hand: Hand = :unknown, hint: [Text] = 
   claim if @profile.knows_nothing_of(hand) { goes_by_drawing(result, @layout.places, point) }
 
   contenders = @layout.contenders(point)
-  proof choice.drawn_places_contend(@layout, point)
+  proof drawn_places_contend(@layout, point)
   plain = scoring.costs(@profile, @layout, @screen, contenders, point, hand)
   costs = scoring.with_hint(plain, contenders, hint)
 

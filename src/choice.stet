@@ -3,7 +3,7 @@
 part choice_rules
 
 import ./geometry { Point }
-import ./layout { Layout, Place, are_distinct, filter_twice, is_on_top }
+import ./layout { Layout, Place, are_distinct, drawn_places_contend, is_on_top }
 
 // The likelihoods of all a tap's contenders, enabled or not, add up to 1.
 pub data Candidate { id: Text, likelihood: F64 }

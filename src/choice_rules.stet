@@ -70,36 +70,6 @@ pub proof fn free_places_win(
   }
 }
 
-pub proof fn drawn_places_contend(layout: Layout, point: Point) {
-  claim every place in layout.places {
-    if place.target.bounds.is_drawn_at(point) { layout.is_contender(place, point) }
-  }
-
-  claim identical(
-    layout.places
-      .filter(place => layout.is_contender(place, point))
-      .filter(place => place.target.bounds.is_drawn_at(point)),
-    layout.places.filter(place => place.target.bounds.is_drawn_at(point)),
-  )
-
-  prove every place in layout.places {
-    every other in layout.places {
-      if place.target.bounds.is_drawn_at(point) {
-        place.target.bounds.is_within(point, layout.margin_of(other))
-      }
-    }
-  } by {
-    geometry.wider_margin_holds(place.target.bounds, point, 0.0, layout.margin_of(other))
-  }
-
-  filter_twice(
-    layout.places,
-    place => layout.is_contender(place, point),
-    place => place.target.bounds.is_drawn_at(point),
-    place => place.target.bounds.is_drawn_at(point),
-  )
-}
-
 // Outside the centers, the lowest cost wins unless the tap is pinned, and a tie goes to the earlier
 // place.
 pub spec fn favors_lowest_cost(
