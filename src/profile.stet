@@ -2,6 +2,8 @@
 // size, so it still applies after a layout is moved or scaled. It's also kept by zone, in fractions
 // of the screen's shorter side, so that it applies to targets that are new.
 
+part profile_rules
+
 import json { Json }
 import ./geometry { Point }
 import ./moments { Moments }
@@ -46,7 +48,8 @@ pub fn Profile.evidence_for(self, key: Key) -> Evidence { @evidence.get(key) els
 
 pub fn Profile.zone_evidence(self, key: ZoneKey) -> Evidence { @zones.get(key) else Evidence {} }
 
-// Whether any tap of this hand has taught a target or a zone.
+// Whether any tap of this hand has taught a target or a zone. It's nearly the opposite of the
+// claims' `knows_nothing_of`, and profile_rules.stet says how they differ.
 pub fn Profile.has_learned_of(self, hand: Hand) -> Bool {
   claim if @knows_nothing_of(hand) { not result }
   claim result
@@ -101,86 +104,6 @@ fn Evidence.with_tap(self, x: F64?, y: F64?, is_correction: Bool, memory: Memory
 fn with_miss(axis: Moments, miss: F64?, memory: Memory) -> Moments {
   distance = miss else return axis
   axis.capped(F64(memory - 1)).merged(Moments.of_one(distance))
-}
-
-pub spec fn Profile.knows_nothing_of(self, hand: Hand) -> Bool {
-  (every key: Key {
-    if key.hand == hand { identical(@evidence_for(key), Evidence {}) }
-  })
-    and every key: ZoneKey {
-      if key.hand == hand { identical(@zone_evidence(key), Evidence {}) }
-    }
-}
-
-// A key that gains no taps keeps its numbers, and isn't added if it had none.
-pub spec fn Profile.has_gained(self, before: Profile, key: Key, taps: Int) -> Bool {
-  @evidence_for(key).taps == before.evidence_for(key).taps + taps
-    and (taps > 0 or identical(@evidence.get(key), before.evidence.get(key)))
-}
-
-// Each target's numbers are its old ones with its own lessons averaged in, and no others.
-pub spec fn Profile.has_averaged_in(
-  self,
-  before: Profile,
-  lessons: [Lesson],
-  memory: Memory,
-) -> Bool {
-  every key: Key {
-    identical(
-      (@evidence_for(key).x, @evidence_for(key).y),
-      averaged(before.evidence_for(key), key, lessons, memory),
-    )
-  }
-}
-
-// The older taps fade just enough to leave room in the memory for each new one.
-spec fn averaged(
-  start: Evidence,
-  key: Key,
-  lessons: [Lesson],
-  memory: Memory,
-) -> (Moments, Moments) {
-  last = lessons.last() else return (start.x, start.y)
-  (x, y) = averaged(start, key, lessons[..lessons.size - 1], memory)
-  if last.key != key { return (x, y) }
-  room = F64(memory - 1)
-  (
-    x.capped(room).merged(Moments.of_one(last.miss.x)),
-    y.capped(room).merged(Moments.of_one(last.miss.y)),
-  )
-}
-
-// Each zone has counted each of its own lessons once, and averaged in those and no others.
-pub spec fn Profile.has_taught_zones(
-  self,
-  before: Profile,
-  lessons: [Lesson],
-  memory: Memory,
-) -> Bool {
-  every key: ZoneKey {
-    was = before.zone_evidence(key)
-    now = @zone_evidence(key)
-    now.taps == was.taps + lessons.count(lesson => lesson.for_zone?.key == key)
-      and identical((now.x, now.y), averaged_for_zone(was, key, lessons, memory))
-  }
-}
-
-// A direction that a lesson says nothing about stays as it was.
-spec fn averaged_for_zone(
-  start: Evidence,
-  key: ZoneKey,
-  lessons: [Lesson],
-  memory: Memory,
-) -> (Moments, Moments) {
-  last = lessons.last() else return (start.x, start.y)
-  (x, y) = averaged_for_zone(start, key, lessons[..lessons.size - 1], memory)
-  taught = last.for_zone else return (x, y)
-  if taught.key != key { return (x, y) }
-  room = F64(memory - 1)
-  (
-    if taught.x is some(miss) { x.capped(room).merged(Moments.of_one(miss)) } else { x },
-    if taught.y is some(miss) { y.capped(room).merged(Moments.of_one(miss)) } else { y },
-  )
 }
 
 pub data BadProfile { reason: Text }
