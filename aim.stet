@@ -7,7 +7,7 @@ part aim_rules
 import ./src/choice {
   decide, favors_lowest_cost, free_places_win, goes_by_drawing, is_safe, names_nothing_far,
 }
-import ./src/estimate { estimate }
+import ./src/estimate { estimate, zone_offset }
 import ./src/geometry
 import ./src/history { History, Touch, Windows }
 import ./src/layout { Layout, drawn_places_contend, is_usable }
@@ -230,15 +230,9 @@ pub fn Learner.settle(edit self, now: Duration) {
 
 pub fn Learner.habit(self, id: Str, hand: Hand = :unknown) -> Habit fails UnknownTarget {
   target = @layout.place(id)?.target else fail UnknownTarget { id }
-  Rect { width, height, .. } = target.bounds
-  learned = estimate(@profile, @layout, @screen, target, hand)
+  (offset, spread) = estimate(@profile, @layout, @screen, target, hand).scaled_to(target.bounds)
   evidence = @profile.evidence_for(Key { target: id, hand })
-  Habit {
-    offset: Point { x: learned.offset.x * width, y: learned.offset.y * height },
-    spread: Point { x: learned.spread.x * width, y: learned.spread.y * height },
-    taps: evidence.taps,
-    corrections: evidence.corrections,
-  }
+  Habit { offset, spread, taps: evidence.taps, corrections: evidence.corrections }
 }
 
 // Reports on the zone that holds a point, or that's nearest to it.
@@ -252,10 +246,7 @@ pub fn Learner.zone_habit(self, point: Point, hand: Hand = :unknown) -> ZoneHabi
     @profile.zone_evidence(ZoneKey { zone: current.zone_at(point), hand })
   }
 
-  // A loaded profile may have a mean with no weight behind it.
-  x = if evidence.x.weight > 0.0 { evidence.x.mean } else { 0.0 }
-  y = if evidence.y.weight > 0.0 { evidence.y.mean } else { 0.0 }
-  ZoneHabit { offset: Point { x: x * current.unit(), y: y * current.unit() }, taps: evidence.taps }
+  ZoneHabit { offset: zone_offset(evidence, current), taps: evidence.taps }
 }
 
 // Returns what has been learned, as JSON. Taps that haven't been settled yet aren't in it.

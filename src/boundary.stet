@@ -3,7 +3,7 @@
 // another two.
 
 import ./estimate { Estimate }
-import ./geometry { Axis, Point, Rect }
+import ./geometry { Axis, PerAxis, Point, Rect }
 import ./layout { Place }
 
 // Targets are lined up if they share more than this of the shorter one's side. Staggered keys share
@@ -25,9 +25,9 @@ pub type Contender {
   place: read Place,
   learned: Estimate,
   distance: F64,
-  curve_cost: Point,
+  curve_cost: PerAxis<F64>,
   // The cost of spreading taps evenly along each side, and so more thinly along a longer one.
-  even_cost: Point,
+  even_cost: PerAxis<F64>,
 }
 
 pub fn Contender.new(place: read Place, learned: Estimate, point: Point) -> Contender {
@@ -37,11 +37,11 @@ pub fn Contender.new(place: read Place, learned: Estimate, point: Point) -> Cont
     place,
     learned,
     distance: place.distance_to(point),
-    curve_cost: Point {
-      x: bell_curve_cost(miss.x - learned.offset.x, learned.spread.x, bounds.width),
-      y: bell_curve_cost(miss.y - learned.offset.y, learned.spread.y, bounds.height),
-    },
-    even_cost: Point { x: bounds.width.ln(), y: bounds.height.ln() },
+    curve_cost: PerAxis(axis => {
+      from_peak = miss.on(axis) - learned.offset.on(axis)
+      bell_curve_cost(from_peak, learned.spread.on(axis), bounds.side(axis))
+    }),
+    even_cost: PerAxis(axis => bounds.side(axis).ln()),
   }
 }
 
@@ -66,12 +66,11 @@ type Boundary {
   near: read Contender,
   far: read Contender,
   // How much of the shorter one's side they share in each direction, or 0 if there's a gap.
-  overlap: Point,
+  overlap: PerAxis<F64>,
 }
 
 fn Boundary.new(near: read Contender, far: read Contender) -> Boundary {
-  (a, b) = (near.bounds(), far.bounds())
-  Boundary { near, far, overlap: Point { x: overlap(a, b, :across), y: overlap(a, b, :down) } }
+  Boundary { near, far, overlap: PerAxis(axis => overlap(near.bounds(), far.bounds(), axis)) }
 }
 
 fn overlap(a: Rect, b: Rect, axis: Axis) -> F64 {
@@ -89,7 +88,7 @@ fn Boundary.runs_along(self, axis: Axis) -> Bool {
 // curves as they come to be known, and is put back by corrections.
 fn Boundary.lead(self, point: Point, unit: F64) -> F64 {
   steepness = @steepness(unit)
-  aimed_at = Point { x: point.x - @miss(:across), y: point.y - @miss(:down) }
+  aimed_at = Point.from_axes(axis => point.on(axis) - @miss(axis))
   by_moved_edge = steepness * (@far.place.distance_to(aimed_at) - @near.place.distance_to(aimed_at))
   by_curves = @lead_by_curves(point, :across, steepness) + @lead_by_curves(point, :down, steepness)
   by_drawn_edge = steepness * (@far.distance - @near.distance)
@@ -101,9 +100,8 @@ fn blend(from: F64, to: F64, share: F64) -> F64 { (1.0 - share) * from + share *
 // What distance costs. It matches how fast two keys' curves part at their boundary.
 fn Boundary.steepness(self, unit: F64) -> F64 {
   (a, b) = (@near.learned.spread, @far.learned.spread)
-  across = if @runs_along(:across) { 0.0 } else { a.x * b.x }
-  down = if @runs_along(:down) { 0.0 } else { a.y * b.y }
-  1.0 / (max(across, down) * unit)
+  variance = PerAxis(axis => if @runs_along(axis) { 0.0 } else { a.on(axis) * b.on(axis) })
+  1.0 / (max(variance.across, variance.down) * unit)
 }
 
 // How far taps land from where they're aimed, in the layout's units. A larger target leaves room

@@ -1,10 +1,10 @@
 // Works out where a person's taps land when they aim at a target. Distances here are fractions of
 // that target's width or height, measured from its middle.
 
-import ./geometry { Axis, Point, Rect }
+import ./geometry { Axis, PerAxis, Point, Rect }
 import ./layout { Layout, Target }
 import ./moments { Moments }
-import ./profile { Hand, Key, Profile, ZoneKey }
+import ./profile { Evidence, Hand, Key, Profile, ZoneKey }
 import ./screen { Screen }
 
 // What's assumed of a stranger, which counts for as much as four taps: they aim true, and a
@@ -26,8 +26,8 @@ const touching_share = 0.5
 const max_borrowed = 16.0
 
 pub data Estimate {
-  offset: Point,
-  spread: Point,
+  offset: PerAxis<F64>,
+  spread: PerAxis<F64>,
   // How much of this comes from taps and not from what's assumed, from 0 to nearly 1.
   trust: F64,
   // How many of the target's own taps are remembered.
@@ -41,6 +41,13 @@ pub data Estimate {
 // How far a target's own taps have shown the shape of its curve, from 0 to nearly 1.
 pub fn Estimate.own_trust(self) -> F64 { @own_weight / (assumed.weight + @own_weight) }
 
+// The offset and the spread in the layout's units, for a target with these bounds.
+pub fn Estimate.scaled_to(self, bounds: Rect) -> (Point, Point) {
+  offset = Point.from_axes(axis => @offset.on(axis) * bounds.side(axis))
+  spread = Point.from_axes(axis => @spread.on(axis) * bounds.side(axis))
+  (offset, spread)
+}
+
 pub fn estimate(
   profile: Profile,
   layout: Layout,
@@ -51,18 +58,16 @@ pub fn estimate(
   claim if not profile.has_learned_of(hand) { result.trust == 0.0 }
 
   own = profile.evidence_for(Key { target: target.id, hand })
-  (borrowed_x, borrowed_y) = borrow(profile, layout, target, hand)
-  (zones_x, zones_y) = consult_zones(profile, screen, target.bounds, hand)
-  local_x = assumed.merged(borrowed_x).merged(own.x)
-  local_y = assumed.merged(borrowed_y).merged(own.y)
-  x = local_x.merged(zones_x)
-  y = local_y.merged(zones_y)
+  borrowed = borrow(profile, layout, target, hand)
+  zones = consult_zones(profile, screen, target.bounds, hand)
+  local = PerAxis(axis => assumed.merged(borrowed.on(axis)).merged(own.on(axis)))
+  pooled = PerAxis(axis => local.on(axis).merged(zones.on(axis)))
 
   // A feed's rows teach their zones in just one direction, and that has to be enough to act on.
-  weight = min(local_x.weight, local_y.weight) + max(zones_x.weight, zones_y.weight)
+  weight = min(local.across.weight, local.down.weight) + max(zones.across.weight, zones.down.weight)
   Estimate {
-    offset: Point { x: x.mean, y: y.mean },
-    spread: Point { x: max(x.variance.sqrt(), min_spread), y: max(y.variance.sqrt(), min_spread) },
+    offset: PerAxis(axis => pooled.on(axis).mean),
+    spread: PerAxis(axis => max(pooled.on(axis).variance.sqrt(), min_spread)),
     trust: 1.0 - assumed.weight / weight,
     own_weight: min(own.x.weight, own.y.weight),
     corrections: own.corrections,
@@ -81,12 +86,14 @@ fn zone_corrections(profile: Profile, screen: Screen?, target: Target, hand: Han
 
 // Pools the evidence of a target's neighbors, for each axis. Nothing that's borrowed is stored, so
 // evidence can't be counted twice by being passed around.
-fn borrow(profile: Profile, layout: Layout, target: Target, hand: Hand) -> (Moments, Moments) {
-  claim if not profile.has_learned_of(hand) { result.0.weight == 0.0 and result.1.weight == 0.0 }
+fn borrow(profile: Profile, layout: Layout, target: Target, hand: Hand) -> PerAxis<Moments> {
+  claim if not profile.has_learned_of(hand) {
+    result.across.weight == 0.0 and result.down.weight == 0.0
+  }
 
   area = target.bounds.area()
   radius = neighborhood * target.bounds.shorter_side()
-  var x = Moments {}, y = Moments {}
+  var pooled = PerAxis(_ => Moments {})
   for place in layout.places {
     other = place.target
     gap = area.gap(other.bounds.area())
@@ -96,11 +103,12 @@ fn borrow(profile: Profile, layout: Layout, target: Target, hand: Hand) -> (Mome
     if evidence.taps == 0 { continue }
 
     share = touching_share * (1.0 - gap / radius).powi(2)
-    x = x.merged(lent(evidence.x, share, other.bounds, target.bounds, :across))
-    y = y.merged(lent(evidence.y, share, other.bounds, target.bounds, :down))
+    pooled = PerAxis(axis => {
+      pooled.on(axis).merged(lent(evidence.on(axis), share, other.bounds, target.bounds, axis))
+    })
   }
 
-  (x.capped(max_borrowed), y.capped(max_borrowed))
+  PerAxis(axis => pooled.on(axis).capped(max_borrowed))
 }
 
 // A neighbor's evidence on one axis, as it applies to the borrower.
@@ -123,24 +131,22 @@ fn lent(evidence: Moments, share: F64, lender: Rect, borrower: Rect, axis: Axis)
 }
 
 // Pools the evidence of the zones around a target, for each axis. None of this is stored either.
-fn consult_zones(
-  profile: Profile,
-  screen: Screen?,
-  bounds: Rect,
-  hand: Hand,
-) -> (Moments, Moments) {
-  claim if not profile.has_learned_of(hand) { result.0.weight == 0.0 and result.1.weight == 0.0 }
+fn consult_zones(profile: Profile, screen: Screen?, bounds: Rect, hand: Hand) -> PerAxis<Moments> {
+  claim if not profile.has_learned_of(hand) {
+    result.across.weight == 0.0 and result.down.weight == 0.0
+  }
 
-  current = screen else return (Moments {}, Moments {})
-  var x = Moments {}, y = Moments {}
+  var pooled = PerAxis(_ => Moments {})
+  current = screen else return pooled
   for (zone, nearness) in current.zones_around(bounds.midpoint()) {
     evidence = profile.zone_evidence(ZoneKey { zone, hand })
     share = nearness * nearness
-    x = x.merged(lent_by_zone(evidence.x, share, current, bounds, :across))
-    y = y.merged(lent_by_zone(evidence.y, share, current, bounds, :down))
+    pooled = PerAxis(axis => {
+      pooled.on(axis).merged(lent_by_zone(evidence.on(axis), share, current, bounds, axis))
+    })
   }
 
-  (x.capped(max_borrowed), y.capped(max_borrowed))
+  PerAxis(axis => pooled.on(axis).capped(max_borrowed))
 }
 
 // A zone's evidence on one axis, as it applies to a target with these bounds.
@@ -155,4 +161,13 @@ fn lent_by_zone(moments: Moments, share: F64, screen: Screen, bounds: Rect, axis
   }
 
   Moments { weight: moments.weight * share, mean: moments.mean * scale, variance }
+}
+
+// A zone's own offset, in the layout's units. It's 0 in a direction that no tap has taught.
+pub fn zone_offset(evidence: Evidence, screen: Screen) -> Point {
+  Point.from_axes(axis => {
+    // A loaded profile may have a mean with no weight behind it.
+    Moments { weight, mean, .. } = evidence.on(axis)
+    if weight > 0.0 { mean * screen.unit() } else { 0.0 }
+  })
 }

@@ -18,8 +18,8 @@ fn estimate_of(id: Str, profile: Profile, hand: Hand = :right) -> Estimate {
 }
 
 const untaught = Estimate {
-  offset: Point { x: 0.0, y: 0.0 },
-  spread: Point { x: 0.25, y: 0.25 },
+  offset: PerAxis { across: 0.0, down: 0.0 },
+  spread: PerAxis { across: 0.25, down: 0.25 },
   trust: 0.0,
   own_weight: 0.0,
   corrections: 0,
@@ -31,11 +31,11 @@ expect estimate_of("a", Profile()) == untaught
 test "one tap moves the offset a little, and many move it nearly all the way" {
   var profile = Profile()
   profile.teach("a", 1, 0.4, -0.2)
-  expect estimate_of("a", profile).offset.x.is_near(0.08, 1e-12)
+  expect estimate_of("a", profile).offset.across.is_near(0.08, 1e-12)
 
   profile.teach("a", 95, 0.4, -0.2)
-  expect estimate_of("a", profile).offset.x.is_near(0.384, 1e-12)
-  expect estimate_of("a", profile).offset.y.is_near(-0.192, 1e-12)
+  expect estimate_of("a", profile).offset.across.is_near(0.384, 1e-12)
+  expect estimate_of("a", profile).offset.down.is_near(-0.192, 1e-12)
   expect estimate_of("a", profile).trust.is_near(0.96, 1e-12)
 }
 
@@ -46,8 +46,8 @@ test "each axis has its own spread, which has a floor" {
     profile.teach("a", 1, -0.4)
   }
 
-  expect estimate_of("a", profile).spread.x.is_near(0.395, 0.001)
-  expect estimate_of("a", profile).spread.y == 0.125
+  expect estimate_of("a", profile).spread.across.is_near(0.395, 0.001)
+  expect estimate_of("a", profile).spread.down == 0.125
 }
 
 test "one hand's taps say nothing about another's" {
@@ -60,14 +60,14 @@ test "an old habit fades, however long it lasted" {
   var profile = Profile()
   profile.teach("a", 5000, 0.4)
   profile.teach("a", 300, -0.4)
-  expect estimate_of("a", profile).offset.x < -0.34
+  expect estimate_of("a", profile).offset.across < -0.34
 }
 
 test "a target borrows more from a nearer neighbor, and nothing from a far one" {
   var profile = Profile()
   profile.teach("a", 8, 0.4)
-  expect estimate_of("b", profile).offset.x.is_near(0.2, 1e-12)
-  expect estimate_of("c", profile).offset.x.is_near(0.123, 0.001)
+  expect estimate_of("b", profile).offset.across.is_near(0.2, 1e-12)
+  expect estimate_of("c", profile).offset.across.is_near(0.123, 0.001)
   expect estimate_of("far", profile) == untaught
   expect estimate_of("b", profile, :left) == untaught
 }
@@ -76,19 +76,19 @@ test "a target's own taps outweigh its neighbors' in the end" {
   var profile = Profile()
   for neighbor in ["a", "c"] { profile.teach(neighbor, 1000, 0.4) }
   profile.teach("b", 100, -0.4)
-  expect estimate_of("b", profile).offset.x.is_near(-0.28, 1e-12)
+  expect estimate_of("b", profile).offset.across.is_near(-0.28, 1e-12)
 }
 
 test "a wide bar lends its offset only on the axis where it's a key's size" {
   var profile = Profile()
   profile.teach("bar", 8, 0.4, 0.4)
-  expect estimate_of("a", profile).offset.x == 0.0
-  expect estimate_of("a", profile).offset.y.is_near(0.2, 1e-12)
+  expect estimate_of("a", profile).offset.across == 0.0
+  expect estimate_of("a", profile).offset.down.is_near(0.2, 1e-12)
 }
 
 test "a wide bar borrows a key's miss as the same distance" {
   var profile = Profile()
   profile.teach("a", 8, 0.4)
-  on_bar = estimate_of("bar", profile).offset.x * 200.0
-  expect on_bar.is_near(estimate_of("b", profile).offset.x * 40.0, 1e-12)
+  on_bar = estimate_of("bar", profile).offset.across * 200.0
+  expect on_bar.is_near(estimate_of("b", profile).offset.across * 40.0, 1e-12)
 }

@@ -13,6 +13,21 @@ internal fn Axis.other(self) -> Axis {
   if self is :across { :down } else { :across }
 }
 
+// A value for each axis, where the two together aren't a position or a distance on the screen.
+internal data PerAxis<T: Plain> { across: T, down: T }
+
+internal fn PerAxis.new(value_on: fn(Axis) -> T) -> PerAxis<T> {
+  PerAxis { across: value_on(:across), down: value_on(:down) }
+}
+
+internal fn PerAxis.on(self, axis: Axis) -> T {
+  if axis is :across { @across } else { @down }
+}
+
+internal fn Point.from_axes(value_on: fn(Axis) -> F64) -> Point {
+  Point { x: value_on(:across), y: value_on(:down) }
+}
+
 internal fn Point.on(self, axis: Axis) -> F64 {
   if axis is :across { @x } else { @y }
 }

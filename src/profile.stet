@@ -5,7 +5,7 @@
 part profile_rules
 
 import json { Json }
-import ./geometry { Point }
+import ./geometry { Axis, Point }
 import ./moments { Moments }
 import ./screen { Zone }
 
@@ -31,6 +31,10 @@ pub data Evidence {
   corrections: Int = 0,
   x: Moments = Moments {},
   y: Moments = Moments {},
+}
+
+pub fn Evidence.on(self, axis: Axis) -> Moments {
+  if axis is :across { @x } else { @y }
 }
 
 pub type Profile { evidence: Map<Key, Evidence>, zones: Map<ZoneKey, Evidence> = Map() }
