@@ -3,7 +3,7 @@
 
 part history_rules
 
-import ./geometry { Point, Rect }
+import ./geometry { PerAxis, Point, Rect }
 import ./layout { Place, Target }
 import ./profile { Hand, Key, Lesson, ZoneKey, ZoneLesson }
 import ./screen { Screen }
@@ -37,11 +37,13 @@ fn Touch.lesson_for(self, target: Target) -> Lesson {
 fn Touch.zone_lesson_for(self, bounds: Rect) -> ZoneLesson? {
   screen = try @screen
   middle = bounds.midpoint()
-  unit = screen.unit()
-  x = if screen.is_too_long(bounds, :across) { none } else { some((@point.x - middle.x) / unit) }
-  y = if screen.is_too_long(bounds, :down) { none } else { some((@point.y - middle.y) / unit) }
-  if x is none and y is none { return none }
-  ZoneLesson { key: ZoneKey { zone: screen.zone_at(middle), hand: @hand }, x, y }
+  miss = PerAxis<F64?>(axis => {
+    if screen.is_too_long(bounds, axis) { return none }
+    (@point.on(axis) - middle.on(axis)) / screen.unit()
+  })
+
+  if miss.across is none and miss.down is none { return none }
+  ZoneLesson { key: ZoneKey { zone: screen.zone_at(middle), hand: @hand }, miss }
 }
 
 // If this tap, which was undone, was a miss at the target that the redo selected, returns that

@@ -87,8 +87,10 @@ spec fn Touch.zone_lesson_due(self, meant: Rect) -> ZoneLesson? {
   middle = Point { x: meant.x + meant.width / 2.0, y: meant.y + meant.height / 2.0 }
   ZoneLesson {
     key: ZoneKey { zone: screen.zone_at(middle), hand: @hand },
-    x: if is_wide { none } else { some((@point.x - middle.x) / unit) },
-    y: if is_tall { none } else { some((@point.y - middle.y) / unit) },
+    miss: PerAxis {
+      across: if is_wide { none } else { some((@point.x - middle.x) / unit) },
+      down: if is_tall { none } else { some((@point.y - middle.y) / unit) },
+    },
   }
 }
 

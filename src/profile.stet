@@ -5,7 +5,7 @@
 part profile_rules
 
 import json { Json }
-import ./geometry { Axis, Point }
+import ./geometry { Axis, PerAxis, Point }
 import ./moments { Moments }
 import ./screen { Zone }
 
@@ -23,7 +23,7 @@ pub data ZoneKey { zone: Zone, hand: Hand }
 pub data Lesson { key: Key?, miss: Point, is_correction: Bool, for_zone: ZoneLesson? = none }
 
 // The same miss, in a zone's units. It's none in a direction that the tap says nothing about.
-pub data ZoneLesson { key: ZoneKey, x: F64?, y: F64? }
+pub data ZoneLesson { key: ZoneKey, miss: PerAxis<F64?> }
 
 // `taps` counts the corrections too.
 pub data Evidence {
@@ -88,26 +88,27 @@ pub fn Profile.learn(edit self, lessons: [Lesson], memory: Memory) {
 fn Profile.learn_one(edit self, lesson: Lesson, memory: Memory) {
   Lesson { miss, is_correction, for_zone, .. } = lesson
   if lesson.key is some(key) {
-    @evidence[key] = @evidence_for(key).with_tap(miss.x, miss.y, is_correction, memory)
+    on_both_axes = PerAxis(axis => some(miss.on(axis)))
+    @evidence[key] = @evidence_for(key).with_tap(on_both_axes, is_correction, memory)
   }
 
   if for_zone is some(zone) {
-    @zones[zone.key] = @zone_evidence(zone.key).with_tap(zone.x, zone.y, is_correction, memory)
+    @zones[zone.key] = @zone_evidence(zone.key).with_tap(zone.miss, is_correction, memory)
   }
 }
 
-fn Evidence.with_tap(self, x: F64?, y: F64?, is_correction: Bool, memory: Memory) -> Evidence {
+fn Evidence.with_tap(self, miss: PerAxis<F64?>, is_correction: Bool, memory: Memory) -> Evidence {
   Evidence {
     taps: @taps + 1,
     corrections: @corrections + if is_correction { 1 } else { 0 },
-    x: with_miss(@x, x, memory),
-    y: with_miss(@y, y, memory),
+    x: with_miss(@x, miss.across, memory),
+    y: with_miss(@y, miss.down, memory),
   }
 }
 
-fn with_miss(axis: Moments, miss: F64?, memory: Memory) -> Moments {
-  distance = miss else return axis
-  axis.capped(F64(memory - 1)).merged(Moments.of_one(distance))
+fn with_miss(moments: Moments, miss: F64?, memory: Memory) -> Moments {
+  distance = miss else return moments
+  moments.capped(F64(memory - 1)).merged(Moments.of_one(distance))
 }
 
 pub data BadProfile { reason: Text }
@@ -144,9 +145,8 @@ const max_saved_zone_miss = max_saved_miss / 4.0
 
 // Impossible numbers could overflow, and then spoil every choice near their target.
 fn Evidence.is_possible(self, max_miss: F64) -> Bool {
-  0 <= @corrections <= @taps <= max_saved_taps and [@x, @y].all(axis => {
-    0.0 <= axis.weight <= F64(@taps)
-      and axis.variance >= 0.0
-      and (axis.mean * axis.mean + axis.variance).sqrt() <= max_miss
+  0 <= @corrections <= @taps <= max_saved_taps and Axis.all.all(axis => {
+    Moments { weight, mean, variance } = @on(axis)
+    0.0 <= weight <= F64(@taps) and variance >= 0.0 and (mean * mean + variance).sqrt() <= max_miss
   })
 }

@@ -82,7 +82,7 @@ spec fn averaged_for_zone(
   if taught.key != key { return (x, y) }
   room = F64(memory - 1)
   (
-    if taught.x is some(miss) { x.capped(room).merged(Moments.of_one(miss)) } else { x },
-    if taught.y is some(miss) { y.capped(room).merged(Moments.of_one(miss)) } else { y },
+    if taught.miss.across is some(miss) { x.capped(room).merged(Moments.of_one(miss)) } else { x },
+    if taught.miss.down is some(miss) { y.capped(room).merged(Moments.of_one(miss)) } else { y },
   )
 }
