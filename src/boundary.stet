@@ -2,9 +2,10 @@
 // pair is weighed apart, since a direction that tells two targets apart may say nothing about
 // another two.
 
-import ./estimate { Estimate }
+import ./estimate { Estimate, assumed }
 import ./geometry { Axis, PerAxis, Point, Rect }
 import ./layout { Place }
+import ./winning_back { Tally }
 
 // Targets are lined up if they share more than this of the shorter one's side. Staggered keys share
 // less.
@@ -13,29 +14,29 @@ const lined_up = 0.8
 // Shares of a side that are closer than this differ only by rounding.
 const rounding = 1e-6
 
-// Every target gets some corrections, and a busy one gets more. So each of a rival's cancels this
-// many, or a busy key would take back what a rare one needs from someone who misses steadily.
-const rival_correction = 5.0
-
-// It takes this many corrections to win a whole edge back, plus one for each of the rival's taps.
-const corrections_to_win_back = 10.0
-
 // One target, and the tap's costs for it that don't depend on its rival.
 pub type Contender {
   place: read Place,
   learned: Estimate,
+  tally: Tally,
   distance: F64,
   curve_cost: PerAxis<F64>,
   // The cost of spreading taps evenly along each side, and so more thinly along a longer one.
   even_cost: PerAxis<F64>,
 }
 
-pub fn Contender.new(place: read Place, learned: Estimate, point: Point) -> Contender {
+pub fn Contender.new(
+  place: read Place,
+  learned: Estimate,
+  tally: Tally,
+  point: Point,
+) -> Contender {
   bounds = place.target.bounds
   miss = bounds.relative(point)
   Contender {
     place,
     learned,
+    tally,
     distance: place.distance_to(point),
     curve_cost: PerAxis(axis => {
       from_peak = miss.on(axis) - learned.offset.on(axis)
@@ -92,7 +93,8 @@ fn Boundary.lead(self, point: Point, unit: F64) -> F64 {
   by_moved_edge = steepness * (@far.place.distance_to(aimed_at) - @near.place.distance_to(aimed_at))
   by_curves = @lead_by_curves(point, :across, steepness) + @lead_by_curves(point, :down, steepness)
   by_drawn_edge = steepness * (@far.distance - @near.distance)
-  blend(blend(by_moved_edge, by_curves, @trust_in_curves()), by_drawn_edge, @won_back())
+  by_taps = blend(by_moved_edge, by_curves, @trust_in_curves())
+  blend(by_taps, by_drawn_edge, @near.tally.won_back_from(@far.tally))
 }
 
 fn blend(from: F64, to: F64, share: F64) -> F64 { (1.0 - share) * from + share * to }
@@ -132,21 +134,15 @@ fn Boundary.lead_by_curves(self, point: Point, axis: Axis, steepness: F64) -> F6
 fn Boundary.trust_in_curves(self) -> F64 {
   // A row doesn't lose an end for being pressed somewhere else.
   if Axis.all.any(axis => @near.bounds().is_long(axis) and not @runs_along(axis)) { return 0.0 }
-  min(@near.learned.own_trust(), @far.learned.own_trust())
-}
-
-// How far corrections have put the boundary back where it's drawn, from 0 to 1. A rival's taps may
-// all be misses that weren't undone. A correction can't unteach it those, so it outvotes them here.
-fn Boundary.won_back(self) -> F64 {
-  (ours, theirs) = (@near.learned, @far.learned)
-
-  // A zone's corrections can't take sides between two rows of a feed.
-  from_zone = if theirs.own_weight > 0.0 { ours.zone_corrections } else { 0 }
-  votes = F64(ours.corrections + from_zone) - rival_correction * F64(theirs.corrections)
-  (votes / (corrections_to_win_back + theirs.own_weight)).clamp(0.0, 1.0)
+  min(@near.trust_in_curve(), @far.trust_in_curve())
 }
 
 fn Contender.bounds(self) -> Rect { @place.target.bounds }
+
+// How far the target's own taps have shown the shape of its curve, from 0 to nearly 1.
+fn Contender.trust_in_curve(self) -> F64 {
+  @tally.remembered_taps / (assumed.weight + @tally.remembered_taps)
+}
 
 // The miss nearest to a guess that would explain the target's offset, if the person aims at the
 // middle of some part of it that's `span` long. Along a row, that can be any square of it.

@@ -9,7 +9,7 @@ import ./screen { Screen }
 
 // What's assumed of a stranger, which counts for as much as four taps: they aim true, and a
 // target's edges are two standard deviations from its middle.
-const assumed = Moments { weight: 4.0, mean: 0.0, variance: 0.25 * 0.25 }
+pub const assumed = Moments { weight: 4.0, mean: 0.0, variance: 0.25 * 0.25 }
 
 // Without a floor, a run of very precise taps would give most of a target away to its neighbors.
 const min_spread = 0.125
@@ -25,21 +25,13 @@ const touching_share = 0.5
 // outweigh them in the end. So do all the zones together.
 const max_borrowed = 16.0
 
+// Where taps that are meant for one target land.
 pub data Estimate {
   offset: PerAxis<F64>,
   spread: PerAxis<F64>,
   // How much of this comes from taps and not from what's assumed, from 0 to nearly 1.
   trust: F64,
-  // How many of the target's own taps are remembered.
-  own_weight: F64,
-  // How many taps have ever been corrected to it.
-  corrections: Int,
-  // The same for its zone if it's one-off, since that's the only place where they're counted.
-  zone_corrections: Int,
 }
-
-// How far a target's own taps have shown the shape of its curve, from 0 to nearly 1.
-pub fn Estimate.own_trust(self) -> F64 { @own_weight / (assumed.weight + @own_weight) }
 
 // The offset and the spread in the layout's units, for a target with these bounds.
 pub fn Estimate.scaled_to(self, bounds: Rect) -> (Point, Point) {
@@ -69,19 +61,7 @@ pub fn estimate(
     offset: PerAxis(axis => pooled.on(axis).mean),
     spread: PerAxis(axis => max(pooled.on(axis).variance.sqrt(), min_spread)),
     trust: 1.0 - assumed.weight / weight,
-    own_weight: min(own.x.weight, own.y.weight),
-    corrections: own.corrections,
-    zone_corrections: zone_corrections(profile, screen, target, hand),
   }
-}
-
-fn zone_corrections(profile: Profile, screen: Screen?, target: Target, hand: Hand) -> Int {
-  current = screen else return 0
-  if not target.is_one_off { return 0 }
-  profile.zone_evidence(ZoneKey {
-    zone: current.zone_at(target.bounds.midpoint()),
-    hand,
-  }).corrections
 }
 
 // Pools the evidence of a target's neighbors, for each axis. Nothing that's borrowed is stored, so

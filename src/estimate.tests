@@ -21,9 +21,6 @@ const untaught = Estimate {
   offset: PerAxis { across: 0.0, down: 0.0 },
   spread: PerAxis { across: 0.25, down: 0.25 },
   trust: 0.0,
-  own_weight: 0.0,
-  corrections: 0,
-  zone_corrections: 0,
 }
 
 expect estimate_of("a", Profile()) == untaught

@@ -9,6 +9,7 @@ import ./geometry { Point }
 import ./layout { Layout, Place, are_distinct, is_on_top }
 import ./profile { Hand, Profile }
 import ./screen { Screen }
+import ./winning_back { Tally }
 
 // What it costs to be a whole target away from a target's drawn edge. It matches how fast the
 // learned costs of two untaught keys part at their boundary, so neither kind swamps the other.
@@ -44,7 +45,11 @@ pub fn costs(
   unit = contenders.map(place => place.target.bounds.shorter_side()).min() else return []
   drawn = drawn_costs(contenders, point, unit)
   if trust == 0.0 { return drawn }
-  informed = List.filled_by(contenders.size, at => Contender(contenders[at], estimates[at], point))
+  informed = List.filled_by(contenders.size, at => {
+    tally = Tally(profile, screen, contenders[at].target, hand)
+    Contender(contenders[at], estimates[at], tally, point)
+  })
+
   learned = learned_costs(informed, point, unit)
   List.filled_by(contenders.size, at => (1.0 - trust) * drawn[at] + trust * learned[at])
 }
