@@ -39,8 +39,13 @@ pub data Place { target: Target, center: Area, reach: Area, showing: List<Area> 
 pub fn Place.distance_to(self, point: Point) -> F64 {
   // A target that's wholly hidden counts as a whole target farther away.
   bounds = @target.bounds
-  @showing.map(piece => piece.distance_to(point)).min()
-    else (bounds.area().distance_to(point) + bounds.shorter_side())
+  if @showing.is_empty() {
+    return bounds.area().distance_to(point) + bounds.shorter_side()
+  }
+
+  var nearest = F64.infinity()
+  for piece in @showing { nearest = min(nearest, piece.distance_to(point)) }
+  nearest
 }
 
 pub type Fraction = F64 where 0.0 < it < 1.0
