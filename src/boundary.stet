@@ -1,6 +1,12 @@
 // Weighs a tap between two targets, by what has been learned of the boundary between them. Each
 // pair is weighed apart, since a direction that tells two targets apart may say nothing about
-// another two.
+// another two. This is step 3 of those in scoring.stet.
+//
+// There are three ways to weigh a pair, and `Boundary.lead` blends them:
+// - By the moved edge. That's the drawn edge, moved by the shift that the two offsets show. It's
+//   all that counts at first.
+// - By the targets' bell curves, which take over as both get taps of their own.
+// - By the drawn edge, which takes over from both of those as corrections win it back.
 
 import ./estimate { Estimate, assumed }
 import ./geometry { Axis, PerAxis, Point, Rect }
@@ -17,9 +23,11 @@ const rounding = 1e-6
 // One target, and the tap's costs for it that don't depend on its rival.
 pub type Contender {
   place: read Place,
-  learned: Estimate,
+  estimate: Estimate,
   tally: Tally,
+  // How far the tap is from what shows of the target.
   distance: F64,
+  // The cost of the tap under the estimate's bell curve.
   curve_cost: PerAxis<F64>,
   // The cost of spreading taps evenly along each side, and so more thinly along a longer one.
   even_cost: PerAxis<F64>,
@@ -27,7 +35,7 @@ pub type Contender {
 
 pub fn Contender.new(
   place: read Place,
-  learned: Estimate,
+  estimate: Estimate,
   tally: Tally,
   point: Point,
 ) -> Contender {
@@ -35,12 +43,12 @@ pub fn Contender.new(
   miss = bounds.relative(point)
   Contender {
     place,
-    learned,
+    estimate,
     tally,
     distance: place.distance_to(point),
     curve_cost: PerAxis(axis => {
-      from_peak = miss.on(axis) - learned.offset.on(axis)
-      bell_curve_cost(from_peak, learned.spread.on(axis), bounds.side(axis))
+      from_peak = miss.on(axis) - estimate.offset.on(axis)
+      bell_curve_cost(from_peak, estimate.spread.on(axis), bounds.side(axis))
     }),
     even_cost: PerAxis(axis => bounds.side(axis).ln()),
   }
@@ -53,12 +61,13 @@ fn bell_curve_cost(from_peak: F64, spread: F64, side: F64) -> F64 {
 }
 
 // How much more `second` costs than `first`, so it's negative if the tap was likelier meant for
-// `second`. `unit` is the length that distances are measured in.
-pub fn lead(first: Contender, second: Contender, point: Point, unit: F64) -> F64 {
+// `second`. Distances are measured by `smallest_side`, which is the shortest side of any of the
+// tap's contenders.
+pub fn lead(first: Contender, second: Contender, point: Point, smallest_side: F64) -> F64 {
   if second.distance < first.distance {
-    -Boundary(second, first).lead(point, unit)
+    -Boundary(second, first).lead(point, smallest_side)
   } else {
-    Boundary(first, second).lead(point, unit)
+    Boundary(first, second).lead(point, smallest_side)
   }
 }
 
@@ -85,11 +94,10 @@ fn Boundary.runs_along(self, axis: Axis) -> Bool {
   @overlap.on(axis) > @overlap.on(axis.other()) + rounding
 }
 
-// How much more `far` costs than `near`. The drawn edge moves with the miss, gives way to the bell
-// curves as they come to be known, and is put back by corrections.
-fn Boundary.lead(self, point: Point, unit: F64) -> F64 {
-  steepness = @steepness(unit)
-  aimed_at = Point.from_axes(axis => point.on(axis) - @miss(axis))
+// How much more `far` costs than `near`.
+fn Boundary.lead(self, point: Point, smallest_side: F64) -> F64 {
+  steepness = @steepness(smallest_side)
+  aimed_at = Point.from_axes(axis => point.on(axis) - @shift(axis))
   by_moved_edge = steepness * (@far.place.distance_to(aimed_at) - @near.place.distance_to(aimed_at))
   by_curves = @lead_by_curves(point, :across, steepness) + @lead_by_curves(point, :down, steepness)
   by_drawn_edge = steepness * (@far.distance - @near.distance)
@@ -97,23 +105,31 @@ fn Boundary.lead(self, point: Point, unit: F64) -> F64 {
   blend(by_taps, by_drawn_edge, @near.tally.won_back_from(@far.tally))
 }
 
-fn blend(from: F64, to: F64, share: F64) -> F64 { (1.0 - share) * from + share * to }
+// This is `from` at a share of 0, and `to` at 1.
+pub fn blend(from: F64, to: F64, share: F64) -> F64 { (1.0 - share) * from + share * to }
 
 // What distance costs. It matches how fast two keys' curves part at their boundary.
-fn Boundary.steepness(self, unit: F64) -> F64 {
-  (a, b) = (@near.learned.spread, @far.learned.spread)
+fn Boundary.steepness(self, smallest_side: F64) -> F64 {
+  (a, b) = (@near.estimate.spread, @far.estimate.spread)
   variance = PerAxis(axis => if @runs_along(axis) { 0.0 } else { a.on(axis) * b.on(axis) })
-  1.0 / (max(variance.across, variance.down) * unit)
+  1.0 / (max(variance.across, variance.down) * smallest_side)
 }
 
-// How far taps land from where they're aimed, in the layout's units. A larger target leaves room
-// for aiming off its middle, so within that room it goes by the smaller one's offset.
-fn Boundary.miss(self, axis: Axis) -> F64 {
+// How far this person's taps land from where they're aimed, going by both targets' offsets. It's in
+// the layout's units. A larger target leaves room for aiming off its middle, so within that room it
+// goes by the smaller one's offset.
+fn Boundary.shift(self, axis: Axis) -> F64 {
   if @runs_along(axis) { return 0.0 }
   span = min(@near.bounds().side(axis), @far.bounds().side(axis))
-  at_near = @near.miss_nearest(@far.miss_nearest(0.0, axis, span), axis, span)
-  at_far = @far.miss_nearest(@near.miss_nearest(0.0, axis, span), axis, span)
-  (at_near + at_far) / 2.0
+  near = @near.possible_shifts(axis, span)
+  far = @far.possible_shifts(axis, span)
+
+  // Start from no shift, and move just far enough to suit one target and then the other. If some
+  // shifts suit both, either order ends at the smallest of those. If none does, the target that
+  // goes last gets its way, so the mean of the two orders splits the difference.
+  near_last = near.nearest_to(far.nearest_to(0.0))
+  far_last = far.nearest_to(near.nearest_to(0.0))
+  (near_last + far_last) / 2.0
 }
 
 // Where someone presses along a row doesn't tell it from the row below, though it does help to tell
@@ -144,14 +160,18 @@ fn Contender.trust_in_curve(self) -> F64 {
   @tally.remembered_taps / (assumed.weight + @tally.remembered_taps)
 }
 
-// The miss nearest to a guess that would explain the target's offset, if the person aims at the
-// middle of some part of it that's `span` long. Along a row, that can be any square of it.
-fn Contender.miss_nearest(self, guess: F64, axis: Axis, span: F64) -> F64 {
+data Shifts { lowest: F64, highest: F64 }
+
+fn Shifts.nearest_to(self, shift: F64) -> F64 { shift.clamp(@lowest, @highest) }
+
+// The shifts that would explain the target's offset, if the person aims at the middle of some part
+// of it that's `span` long. Along a row, that can be any square of it.
+fn Contender.possible_shifts(self, axis: Axis, span: F64) -> Shifts {
   side = @bounds().side(axis)
-  offset = @learned.offset.on(axis) * side
+  offset = @estimate.offset.on(axis) * side
   aimed_part = if @bounds().is_long(axis) { min(span, @bounds().shorter_side()) } else { span }
   room = (side - aimed_part) / 2.0
-  guess.clamp(offset - room, offset + room)
+  Shifts { lowest: offset - room, highest: offset + room }
 }
 
 // The cost on one axis, wherever the target has been pressed along it.

@@ -237,8 +237,8 @@ fn crossings(a: Rect, b: Rect) -> List<Axis> {
   Axis.all.filter(axis => alongside(a, b, axis) == least)
 }
 
-// The least and the greatest miss that would give a target its offset, beside this rival.
-fn possible_misses(ours: Rival, theirs: Rival, axis: Axis) -> (F64, F64) {
+// The least and the greatest shift that would give a target its offset, beside this rival.
+fn possible_shifts(ours: Rival, theirs: Rival, axis: Axis) -> (F64, F64) {
   bounds = ours.target.bounds
   var parts: List<F64> = [length(bounds, axis), length(theirs.target.bounds, axis)]
   if is_oblong(bounds, axis) { parts.push(shorter_side(bounds)) }
@@ -246,24 +246,25 @@ fn possible_misses(ours: Rival, theirs: Rival, axis: Axis) -> (F64, F64) {
   (ours.curve(axis).offset - room, ours.curve(axis).offset + room)
 }
 
-// The smallest miss that suits both targets, or else the one that's midway between them.
-fn shared_miss(ours: Rival, theirs: Rival, axis: Axis) -> F64 {
-  (a, b) = (possible_misses(ours, theirs, axis), possible_misses(theirs, ours, axis))
+// The smallest shift that suits both targets, or else the one that's midway between them.
+fn shared_shift(ours: Rival, theirs: Rival, axis: Axis) -> F64 {
+  (a, b) = (possible_shifts(ours, theirs, axis), possible_shifts(theirs, ours, axis))
   (low, high) = (max(a.0, b.0), min(a.1, b.1))
   if low <= high { (0.0).clamp(low, high) } else { (low + high) / 2.0 }
 }
 
 // How much more the target that a tap is nearer to costs than the other, by what has been learned.
-fn Model.trail(self, ours: Rival, theirs: Rival, point: Point, unit: F64) -> F64 {
+fn Model.trail(self, ours: Rival, theirs: Rival, point: Point, smallest_side: F64) -> F64 {
   (a, b) = (ours.target.bounds, theirs.target.bounds)
   ways = crossings(a, b)
   slopes = ways.map(axis => {
-    length(a, axis) / ours.curve(axis).spread * length(b, axis) / theirs.curve(axis).spread / unit
+    length(a, axis) / ours.curve(axis).spread * length(b, axis) / theirs.curve(axis).spread
+      / smallest_side
   })
 
   slope = slopes.min() else panic("there's a way across")
   [x, y] = Axis.all.map(axis => {
-    coordinate(point, axis) - if ways.has(axis) { shared_miss(ours, theirs, axis) } else { 0.0 }
+    coordinate(point, axis) - if ways.has(axis) { shared_shift(ours, theirs, axis) } else { 0.0 }
   }) else panic("there are two axes")
 
   farther = @distance_to_showing(ours.target, Point { x, y })
@@ -315,9 +316,9 @@ fn Model.rate(self, point: Point, hand: Hand, hint: [Text]) -> List<Rated> {
     target => is_within(target.bounds, point, 1.0, @settings.reach * shorter_side(target.bounds))
   )
 
-  unit = in_reach.map(target => shorter_side(target.bounds)).min() else return []
+  smallest_side = in_reach.map(target => shorter_side(target.bounds)).min() else return []
   contenders =
-    in_reach.filter(target => is_within(target.bounds, point, 1.0, @settings.reach * unit))
+    in_reach.filter(target => is_within(target.bounds, point, 1.0, @settings.reach * smallest_side))
   var trust = 0.0
   for target in contenders {
     across = @curve(target, hand, :across)
@@ -339,16 +340,16 @@ fn Model.rate(self, point: Point, hand: Hand, hint: [Text]) -> List<Rated> {
     for at, nearer in nearest_first {
       for farther in nearest_first[at + 1..] {
         if nearer.target.id == target.id {
-          learned = max(learned, @trail(nearer, farther, point, unit))
+          learned = max(learned, @trail(nearer, farther, point, smallest_side))
         }
 
         if farther.target.id == target.id {
-          learned = max(learned, -@trail(nearer, farther, point, unit))
+          learned = max(learned, -@trail(nearer, farther, point, smallest_side))
         }
       }
     }
 
-    trust * learned + (1.0 - trust) * 16.0 * @distance_to_showing(target, point) / unit
+    trust * learned + (1.0 - trust) * 16.0 * @distance_to_showing(target, point) / smallest_side
   })
 
   odds = contenders.map(target => if hint.has(target.id) { 5.0 } else { 1.0 })
