@@ -120,6 +120,8 @@ fn consult_zones(profile: Profile, screen: Screen?, bounds: Rect, hand: Hand) ->
   current = screen else return pooled
   for (zone, nearness) in current.zones_around(bounds.midpoint()) {
     evidence = profile.zone_evidence(ZoneKey { zone, hand })
+    if evidence.taps == 0 { continue }
+
     share = nearness * nearness
     pooled = PerAxis(axis => {
       pooled.on(axis).merged(lent_by_zone(evidence.on(axis), share, current, bounds, axis))
