@@ -1,7 +1,7 @@
 // The layout changes while taps are still held.
 
 import aim { Learner, Point, Rect, Settings, TapId, Target, UnknownTarget }
-import ./helpers { key, on_row, practice, row, selected_at, taught }
+import ./helpers { along_row, key, on_row, row, selected_at, tap_by_turns, taught }
 
 const upper: List<Target> = [key("reply", 0.0), key("delete", 40.0)]
 const lower: List<Target> = [key("reply", 0.0, 100.0), key("delete", 40.0, 100.0)]
@@ -100,7 +100,7 @@ test "the settings apply to the new targets" {
 
 test "what was learned stays, even for ids that the list lacks" {
   var learner = Learner(row("ab"))
-  practice(edit learner, [28.0, 68.0], 30)
+  tap_by_turns(edit learner, along_row([28.0, 68.0]), 60)
   saved = learner.save()
   learner.set_layout(upper)
   expect learner.save() == saved

@@ -3,17 +3,14 @@
 
 import aim { Habit, Learner, Point, Rect }
 import ./helpers {
-  box, correct_a_slip, key, on_phone, one_off, phone, reply_and_delete, selected_at,
+  box, correct_a_slip, key, on_phone, one_off, phone, reply_and_delete, selected_at, spot,
+  tap_by_turns,
 }
 
 // Shows just a one-off button with its middle at (x, y), and taps it this far right and down.
-fn teach(edit learner: Learner, x: F64, y: F64, times: Int, miss: F64) {
+fn teach_zone(edit learner: Learner, x: F64, y: F64, times: Int, miss: F64) {
   learner.set_layout([one_off(key("teacher", x - 20.0, y - 20.0))])
-  for _ in 0..times {
-    _ = learner.tap(Point { x: x + miss, y: y + miss }, 0s, :right)
-  }
-
-  learner.settle(1h)
+  tap_by_turns(edit learner, [spot(x + miss, y + miss)], times, :right, apart: 0s)
 }
 
 // The habit of a new target that's alone on the screen, with its middle at (x, y).
@@ -38,7 +35,7 @@ test "a new target starts from its zone's aim, for that hand, and its counts don
 
 test "a target consults its own zone and those that touch it, and nearer ones count for more" {
   var learner = on_phone([])
-  teach(edit learner, 60.0, 120.0, times: 8, miss: 10.0)
+  teach_zone(edit learner, 60.0, 120.0, times: 8, miss: 10.0)
   (across, down) = each((60.0, 0.0), (0.0, 120.0), (60.0, 120.0))
   offsets = List.filled_by(4, step => {
     habit_at(learner, 60.0 + across * F64(step), 120.0 + down * F64(step)).offset.x
@@ -49,14 +46,14 @@ test "a target consults its own zone and those that touch it, and nearer ones co
 
 test "a target whose middle is off the screen consults the nearest zones" {
   var learner = on_phone([])
-  teach(edit learner, 60.0, 120.0, times: 8, miss: 10.0)
+  teach_zone(edit learner, 60.0, 120.0, times: 8, miss: 10.0)
   expect habit_at(learner, -500.0, -500.0) == habit_at(learner, 60.0, 120.0)
 }
 
 test "all the zones together count for 16 taps, so a target's own outweigh them in the end" {
   var learner = on_phone([])
   for x in [60.0, 180.0, 300.0] {
-    for y in [120.0, 360.0, 600.0] { teach(edit learner, x, y, times: 200, miss: 10.0) }
+    for y in [120.0, 360.0, 600.0] { teach_zone(edit learner, x, y, times: 200, miss: 10.0) }
   }
 
   expect habit_at(learner, 180.0, 360.0).offset.y.is_near(10.0 * 16.0 / 20.0, 1e-9)
@@ -64,16 +61,15 @@ test "all the zones together count for 16 taps, so a target's own outweigh them 
   // It's tapped while the screen is turned, so that these zones stay as they are.
   learner.set_screen(Rect { ..phone, width: 1000.0 })
   learner.set_layout([key("new", 160.0, 340.0)])
-  for _ in 0..100 { _ = learner.tap(Point { x: 180.0, y: 350.0 }, 0s, :right) }
-  learner.settle(1h)
+  tap_by_turns(edit learner, [spot(180.0, 350.0)], 100, :right, apart: 0s)
   learner.set_screen(phone)
   expect habit_at(learner, 180.0, 360.0).offset.y.is_near((160.0 - 1000.0) / 120.0, 1e-9)
 }
 
 test "a target takes the zones' offset as a distance, and their spread unless its side is long" {
   var learner = on_phone([])
-  teach(edit learner, 180.0, 360.0, times: 8, miss: 17.0)
-  teach(edit learner, 180.0, 360.0, times: 8, miss: -7.0)
+  teach_zone(edit learner, 180.0, 360.0, times: 8, miss: 17.0)
+  teach_zone(edit learner, 180.0, 360.0, times: 8, miss: -7.0)
 
   // The zone's 16 taps are 5 from the four that are assumed, and have a spread of 12.
   (width, lent_spread) = each((20.0, 12.0), (90.0, 12.0), (92.0, 23.0), (360.0, 90.0))
@@ -84,8 +80,7 @@ test "a target takes the zones' offset as a distance, and their spread unless it
 
 test "zones that know just one direction move a boundary, but not into a protected center" {
   var learner = on_phone([one_off(box("teacher", 0.0, 340.0, 360.0, 40.0))])
-  for _ in 0..100 { _ = learner.tap(Point { x: 30.0, y: 395.0 }, 0s, :right) }
-  learner.settle(1h)
+  tap_by_turns(edit learner, [spot(30.0, 395.0)], 100, :right, apart: 0s)
   learner.set_layout([box("upper", 0.0, 320.0, 360.0, 40.0), box("lower", 0.0, 360.0, 360.0, 40.0)])
   expect selected_at(learner, Point { x: 180.0, y: 369.9 }, :right) == "upper"
   expect selected_at(learner, Point { x: 180.0, y: 370.0 }, :right) == "lower"
@@ -94,7 +89,7 @@ test "zones that know just one direction move a boundary, but not into a protect
 
 test "zones make no difference with no screen, or with one that lies the other way" {
   var taught = on_phone([])
-  teach(edit taught, 100.0, 20.0, times: 50, miss: 10.0)
+  teach_zone(edit taught, 100.0, 20.0, times: 50, miss: 10.0)
   var learner = Learner(reply_and_delete)
   learner.load(taught.save())
   if each(true, false) { learner.set_screen(Rect { ..phone, width: 1000.0 }) }

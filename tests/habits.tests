@@ -2,12 +2,7 @@
 // and a spread of a quarter of each side.
 
 import aim { Learner, Point, Settings }
-import ./helpers { box, selected_at }
-
-fn tap_often(edit learner: Learner, times: Int, x: F64, y: F64) {
-  for _ in 0..times { _ = learner.tap(Point { x, y }, 0s) }
-  learner.settle(1h)
-}
+import ./helpers { box, selected_at, spot, tap_by_turns }
 
 fn is_at(point: Point, x: F64, y: F64) -> Bool {
   point.x.is_near(x, 1e-9) and point.y.is_near(y, 1e-9)
@@ -18,7 +13,7 @@ test "a habit is in the layout's units on each axis, on a target that isn't squa
   expect is_at(learner.habit("bar").spread, 50.0, 10.0)
 
   // The assumed taps and these are two groups of four, 60 apart across and 8 apart down.
-  tap_often(edit learner, 4, 160.0, 12.0)
+  tap_by_turns(edit learner, [spot(160.0, 12.0)], 4, apart: 0s)
   expect is_at(learner.habit("bar").offset, 30.0, -4.0)
   expect is_at(learner.habit("bar").spread, (1250.0 + 900.0).sqrt(), (50.0 + 16.0).sqrt())
 }
@@ -38,8 +33,8 @@ test "the memory setting says how soon a habit fades, on both axes" {
   // With a memory of 2, each new tap halves what's left of all the older ones.
   (memory, offset) = each((1, -8.0 / 5.0), (2, -4.0 * 2.0 / 6.0), (1000, 8.0 * 192.0 / 200.0))
   var learner = Learner([box("a", 0.0, 0.0, 40.0, 40.0)], Settings { memory })
-  tap_often(edit learner, 194, 28.0, 12.0)
-  tap_often(edit learner, 2, 12.0, 28.0)
+  tap_by_turns(edit learner, [spot(28.0, 12.0)], 194, apart: 0s)
+  tap_by_turns(edit learner, [spot(12.0, 28.0)], 2, apart: 0s)
   expect is_at(learner.habit("a").offset, offset, -offset)
   expect learner.habit("a").taps == 196
 }
@@ -51,13 +46,8 @@ test "a key that's tapped loosely up and down takes room from the one below, and
     box("below", 0.0, 40.0, 40.0, 40.0),
   ])
 
-  for _ in 0..40 {
-    for (x, y) in [(20.0, 5.0), (20.0, 35.0), (60.0, 20.0), (20.0, 60.0)] {
-      _ = learner.tap(Point { x, y }, 0s)
-    }
-  }
-
-  learner.settle(1h)
+  points = [spot(20.0, 5.0), spot(20.0, 35.0), spot(60.0, 20.0), spot(20.0, 60.0)]
+  tap_by_turns(edit learner, points, 160, apart: 0s)
   expect learner.habit("a").taps == 80
   expect selected_at(learner, Point { x: 20.0, y: 43.0 }) == "a"
   expect selected_at(learner, Point { x: 41.0, y: 20.0 }) == "beside"
@@ -68,7 +58,7 @@ test "a long target consults neighbors within three of its shorter sides, whiche
   (gap, is_consulted) = each((119.0, true), (120.0, false))
   (x, y) = each((width + gap, 0.0), (0.0, height + gap))
   var learner = Learner([box("long", 0.0, 0.0, width, height), box("key", x, y, 40.0, 40.0)])
-  tap_often(edit learner, 50, x + 28.0, y + 28.0)
+  tap_by_turns(edit learner, [spot(x + 28.0, y + 28.0)], 50, apart: 0s)
   offset = learner.habit("long").offset
   expect (offset.x > 0.0) == is_consulted and (offset.y > 0.0) == is_consulted
 }

@@ -15,6 +15,8 @@ pub fn row(letters: Str) -> List<Target> {
 // A point halfway down the row.
 pub fn on_row(x: F64) -> Point { Point { x, y: 20.0 } }
 
+pub fn along_row(xs: [F64]) -> List<Point> { xs.map(x => on_row(x)) }
+
 // Three staggered rows of letters, and a space bar.
 pub fn keyboard() -> List<Target> {
   var keys = List<Target>()
@@ -36,17 +38,20 @@ pub fn taught(learner: Learner, letters: Str) -> List<Int> {
   row(letters).map(target => learner.habit(target.id).taps)
 }
 
-// Taps each of these places on the row in turn, and lets all the taps be accepted.
-pub fn practice(edit learner: Learner, xs: [F64], rounds: Int, hand: Hand = :unknown) {
-  var now = 0s
-  for _ in 0..rounds {
-    for x in xs {
-      _ = learner.tap(on_row(x), now, hand)
-      now += 10s
-    }
+// Taps these points by turns, this many times in all, and lets all the taps be accepted. If they're
+// 0s apart, none is learned from until they've all been made.
+pub fn tap_by_turns(
+  edit learner: Learner,
+  points: [Point],
+  times: Int,
+  hand: Hand = :unknown,
+  apart: Duration = 5s,
+) {
+  for number in 0..times {
+    _ = learner.tap(points[number % points.size], apart * number, hand)
   }
 
-  learner.settle(now)
+  learner.settle(apart * times + 5s)
 }
 
 // Up to eight targets of many shapes, which may touch or overlap. Some of them are disabled.
@@ -114,15 +119,6 @@ pub fn correct_a_slip(edit learner: Learner) {
 pub fn one_off(target: Target) -> Target { Target { ..target, is_one_off: true } }
 
 pub fn spot(x: F64, y: F64) -> Point { Point { x, y } }
-
-// The right hand taps each of these points in turn, 5s apart, and all the taps are accepted.
-pub fn tap_by_turns(edit learner: Learner, points: [Point], times: Int) {
-  for number in 0..times {
-    _ = learner.tap(points[number % points.size], 5s * number, :right)
-  }
-
-  learner.settle(5s * times)
-}
 
 pub fn between(edit rng: Rng, low: F64, high: F64) -> F64 { low + (high - low) * rng.float() }
 

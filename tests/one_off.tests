@@ -2,8 +2,8 @@
 
 import aim { Learner, NoScreen, Target }
 import ./helpers {
-  correct_a_slip, expect_zone, on_phone, on_row, one_off, phone, practice, reply_and_delete, row,
-  taught,
+  along_row, correct_a_slip, expect_zone, on_phone, on_row, one_off, phone, reply_and_delete, row,
+  tap_by_turns, taught,
 }
 
 const reply = reply_and_delete[0]
@@ -55,12 +55,12 @@ test "a miss and its redo each go by the mark at their own time" {
 
 test "what was stored under an id stays when it's marked, and is still used" {
   var learner = Learner(row("ab"))
-  practice(edit learner, [28.0], 30)
+  tap_by_turns(edit learner, [on_row(28.0)], 30)
   before = copy learner
 
   // With no screen, these taps have nothing to teach.
   learner.set_layout(row("ab").map(target => one_off(target)))
-  practice(edit learner, [12.0, 52.0], 30)
+  tap_by_turns(edit learner, along_row([12.0, 52.0]), 60)
   expect learner.save() == before.save()
   expect taught(learner, "ab") == [30, 0]
   expect learner.habit("b") == before.habit("b")

@@ -2,7 +2,7 @@
 
 import aim { Learner, Point, Rect, Settings, Target }
 import random { Rng }
-import ./helpers { scattered, selected_at }
+import ./helpers { scattered, selected_at, spot, tap_by_turns }
 
 // A row has scrolled partly under a toolbar, which hides it from 40 to 56.
 const toolbar = Target {
@@ -27,11 +27,7 @@ test "a call on a target that hides another is close only near where the other s
 
 test "someone who keeps falling short of the row still moves its boundary under the toolbar" {
   var learner = Learner([toolbar, row])
-  for _ in 0..20 {
-    for y in [14.0, 60.0] { _ = learner.tap(Point { x: 200.0, y }, 0s) }
-  }
-
-  learner.settle(1h)
+  tap_by_turns(edit learner, [spot(200.0, 14.0), spot(200.0, 60.0)], 40, apart: 0s)
   expect selected_at(learner, Point { x: 200.0, y: 50.0 }) == "row"
 }
 

@@ -9,7 +9,7 @@ fn button_and_photo(photo_y: F64 = 140.0) -> List<Target> {
 
 test "a tap at a small button never goes to a far photo, even if that's expected" {
   var learner = Learner(button_and_photo())
-  tap_by_turns(edit learner, [spot(174.0, 14.0), spot(166.0, 6.0)], 100)
+  tap_by_turns(edit learner, [spot(174.0, 14.0), spot(166.0, 6.0)], 100, :right)
   hint: List<Text> = if each(false, true) { ["photo"] } else { [] }
   choice = learner.choose(spot(each(195.0, 201.0), 35.0), :right, hint)
   expect choice.selected?.id == "button" and choice.runners_up.is_empty()

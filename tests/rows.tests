@@ -22,7 +22,7 @@ fn each_learner(targets: [Target]) -> Learner {
 test "pressing a row at one end doesn't give its other end to the rows above and below" {
   facing = each_facing()
   var learner = each_learner(three_rows(facing))
-  tap_by_turns(edit learner, [facing.spot(330.0, 74.0), facing.spot(330.0, 58.0)], 100)
+  tap_by_turns(edit learner, [facing.spot(330.0, 74.0), facing.spot(330.0, 58.0)], 100, :right)
   for y in [60.0, 66.0, 72.0] {
     choice = learner.choose(facing.spot(30.0, y), :right)
     expect choice.selected?.id == "row1" and not choice.is_close
@@ -32,7 +32,7 @@ test "pressing a row at one end doesn't give its other end to the rows above and
 test "someone who lands low at one end of a row is helped all along it" {
   facing = each_facing()
   var learner = each_learner(three_rows(facing))
-  tap_by_turns(edit learner, [facing.spot(330.0, 82.0), facing.spot(330.0, 74.0)], 100)
+  tap_by_turns(edit learner, [facing.spot(330.0, 82.0), facing.spot(330.0, 74.0)], 100, :right)
   for x in [330.0, 30.0] {
     expect selected_at(learner, facing.spot(x, 90.0), :right) == "row1"
   }
@@ -90,7 +90,7 @@ test "pressing a row at one end doesn't give its other end to the star beside it
     facing.box("star", 316.0, 0.0, 44.0, 44.0),
   ])
 
-  tap_by_turns(edit learner, [facing.spot(30.0, 22.0), facing.spot(338.0, 22.0)], 100)
+  tap_by_turns(edit learner, [facing.spot(30.0, 22.0), facing.spot(338.0, 22.0)], 100, :right)
   expect selected_at(learner, facing.spot(each(300.0, 315.0), 22.0), :right) == "row"
 }
 
@@ -102,7 +102,7 @@ test "pressing a row's label gives the buttons under it no offset" {
     facing.box("delete", 40.0, 32.0, 40.0, 40.0),
   ])
 
-  tap_by_turns(edit learner, [facing.spot(20.0, 16.0)], 100)
+  tap_by_turns(edit learner, [facing.spot(20.0, 16.0)], 100, :right)
   expect selected_at(learner, facing.spot(35.0, 52.0), :right) == "reply"
   expect learner.habit("reply", :right).offset == facing.spot(0.0, 0.0)
 }
@@ -127,7 +127,7 @@ test "pressing rows anywhere along them loses them no tap, and gives no button a
 
   var learner = Learner(targets)
   if rng.chance(0.5) { learner.set_screen(phone) }
-  tap_by_turns(edit learner, presses, rng.between(1, 200))
+  tap_by_turns(edit learner, presses, rng.between(1, 200), :right)
   for at, width in widths {
     if width == 40.0 {
       expect learner.habit("{at}", :right).offset == spot(0.0, 0.0)
@@ -144,6 +144,6 @@ test "pressing rows anywhere along them loses them no tap, and gives no button a
 test "a label at one end costs a target its other end, unless that's longer than 3 to 1" {
   (width, id) = each((120.0, "b"), (121.0, "a"))
   var learner = Learner([key("a", 0.0, width: width), key("b", width, width: width)])
-  tap_by_turns(edit learner, [spot(25.0, 20.0), spot(width + 25.0, 20.0)], 100)
+  tap_by_turns(edit learner, [spot(25.0, 20.0), spot(width + 25.0, 20.0)], 100, :right)
   expect selected_at(learner, spot(110.0, 20.0), :right) == id
 }

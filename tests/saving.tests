@@ -1,12 +1,12 @@
 import aim { BadProfile, Learner, NoScreen, Rect, Target }
 import ./helpers {
-  correct_a_slip, expect_zone, on_phone, on_row, phone, practice, reply_and_delete, row, taught,
-  zone_taps,
+  along_row, correct_a_slip, expect_zone, on_phone, on_row, phone, reply_and_delete, row,
+  tap_by_turns, taught, zone_taps,
 }
 
 fn practiced() -> Learner {
   var learner = Learner(row("ab"))
-  practice(edit learner, [28.3, 31.7, 66.1], 20)
+  tap_by_turns(edit learner, along_row([28.3, 31.7, 66.1]), 60)
   learner
 }
 

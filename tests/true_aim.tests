@@ -14,7 +14,7 @@ fn photo_and_tiles() -> List<Target> {
 
 test "perfect aim at one button doesn't cost a feed's photo its edge" {
   var learner = on_phone([key("ok", 40.0, 580.0)])
-  tap_by_turns(edit learner, [spot(60.0, 600.0)], 20)
+  tap_by_turns(edit learner, [spot(60.0, 600.0)], 20, :right)
   learner.set_layout(photo_and_tiles())
   expect selected_at(learner, spot(40.0, each(585.0, 599.0)), :right) == "photo"
   expect selected_at(learner, spot(each(1.0, 40.0), 601.0), :right) == "tile0"
@@ -30,7 +30,7 @@ test "perfect aim at one target, and at any one-off ones, moves no boundary in a
   var learner = on_phone(targets)
   favorite = targets[rng.below(targets.size)]
   tapped = targets.filter(target => target.is_one_off) + [favorite]
-  tap_by_turns(edit learner, tapped.map(target => middle_of(target)), rng.between(1, 100))
+  tap_by_turns(edit learner, tapped.map(target => middle_of(target)), rng.between(1, 100), :right)
   for _ in 0..40 {
     point = somewhere_near(edit rng, targets)
     expect selected_at(learner, point, :right) == selected_at(fresh, point, :right)
@@ -47,7 +47,12 @@ test "a steady miss moves the edge between new targets of any sizes that way, an
   // A large target's middle may be in another zone than its edge, so all those around are taught.
   corners = [40.0, 160.0, 280.0].flat_map(x => [40.0, 160.0, 280.0].map(y => spot(x, y)))
   var learner = on_phone(corners.map(at => facing.box("{at}", at.x, at.y, 40.0, 40.0)))
-  tap_by_turns(edit learner, corners.map(at => facing.spot(at.x + 20.0 + miss, at.y + 20.0)), 180)
+  tap_by_turns(
+    edit learner,
+    corners.map(at => facing.spot(at.x + 20.0 + miss, at.y + 20.0)),
+    180,
+    :right,
+  )
 
   // These meet at x = 180, and both cover the span from y = 160 to 220.
   [left, right, left_height, right_height] =

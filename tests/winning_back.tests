@@ -97,7 +97,7 @@ test "corrections still win a spot that's drawn on a neighbor, even one that's u
 test "six corrections win a spot back, but none do for a one-off button with no screen" {
   (is_one_off, losses) = each((false, 6), (true, 50))
   var learner = Learner([Target { ..key("a", 0.0), is_one_off }, key("b", 40.0)]), wrong = 0
-  tap_by_turns(edit learner, [on_row(41.0)], 20)
+  tap_by_turns(edit learner, [on_row(41.0)], 20, :right)
   for time in 0..50 {
     if needs_correcting(edit learner, on_row(35.0), "a", on_row(20.0), 200s + 10s * time) {
       wrong += 1
@@ -146,7 +146,7 @@ test "in any layout, a spot that I keep correcting to the target it's drawn on c
   var learner = copy fresh, losses = 0
   if has_screen { learner.set_screen(phone) }
   habits = List.filled_by(6, _ => somewhere_near(edit rng, targets))
-  tap_by_turns(edit learner, habits, rng.below(300))
+  tap_by_turns(edit learner, habits, rng.below(300), :right)
 
   // This is a spot that learning has taken from its target, if there's one to be found.
   tries = List.filled_by(40, _ => somewhere_near(edit rng, targets))

@@ -99,7 +99,7 @@ fn on_desktop(target: Target) -> Learner {
 
 test "pressing a sidebar's label on a large screen doesn't give part of Reply to Delete" {
   var learner = on_desktop(box("row", 0.0, 100.0, 260.0, 32.0))
-  tap_by_turns(edit learner, [spot(80.0, 116.0), spot(100.0, 116.0)], 20)
+  tap_by_turns(edit learner, [spot(80.0, 116.0), spot(100.0, 116.0)], 20, :right)
   expect_zone(learner, 130.0, 116.0, taps: 20, offset: (0.0, 0.0))
 
   learner.set_layout([key("reply", 400.0, 100.0), key("delete", 440.0, 100.0)])
@@ -115,7 +115,7 @@ test "a side teaches a zone until it's more than three times the other side" {
   )
 
   var learner = on_desktop(target)
-  tap_by_turns(edit learner, [point], 1)
+  tap_by_turns(edit learner, [point], 1, :right)
   expect_zone(learner, point.x, point.y, taps: 1, offset: offset)
 }
 
@@ -131,7 +131,7 @@ test "on any screen, where I press along a long side gives a new button no offse
     height: between(edit rng, 200.0, 4000.0),
   })
 
-  tap_by_turns(edit learner, [facing.spot(width * rng.float(), 100.0 + height / 2.0)], 20)
+  tap_by_turns(edit learner, [facing.spot(width * rng.float(), 100.0 + height / 2.0)], 20, :right)
   learner.set_layout([facing.box("button", width / 2.0, 100.0, 40.0, 40.0)])
   expect learner.habit("button", :right).offset == spot(0.0, 0.0)
 }
