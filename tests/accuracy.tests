@@ -2,7 +2,7 @@
 
 import aim { Learner, Point, Rect, Target }
 import random { Rng }
-import ./helpers { key, keyboard, phone, selected_at }
+import ./helpers { key, keyboard, off_and_on_phone, selected_at }
 
 // `correcting` is the chance that they undo and redo a miss.
 data Person { offset: Point, spread: F64, correcting: F64 }
@@ -40,8 +40,7 @@ data Misses { before: F64, after: F64, ideal: F64 }
 // zones and without.
 fn misses(person: Person, targets: [Target]) -> Misses {
   fresh = Learner(targets)
-  var rng = random.new(7), learner = Learner(targets), before = 0, after = 0, ideal = 0
-  if each(false, true) { learner.set_screen(phone) }
+  var rng = random.new(7), learner = off_and_on_phone(targets), before = 0, after = 0, ideal = 0
   person.practice(edit learner, targets, edit rng)
   for trial in 0..4000 {
     wanted = targets[trial % targets.size]

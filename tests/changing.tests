@@ -1,14 +1,10 @@
 // The layout changes while taps are still held.
 
-import aim { Learner, Point, Rect, Settings, TapId, Target, UnknownTarget }
-import ./helpers { along_row, key, on_row, row, selected_at, tap_by_turns, taught }
+import aim { Learner, Point, Rect, Settings, Target, UnknownTarget }
+import ./helpers { along_row, key, on_row, press, row, selected_at, tap_by_turns, taught }
 
 const upper: List<Target> = [key("reply", 0.0), key("delete", 40.0)]
 const lower: List<Target> = [key("reply", 0.0, 100.0), key("delete", 40.0, 100.0)]
-
-fn press(edit learner: Learner, x: F64, y: F64, now: Duration) -> TapId {
-  learner.tap(Point { x, y }, now, :right).id
-}
 
 fn taps_on(learner: Learner, id: Str) -> Int { learner.habit(id, :right).taps }
 

@@ -1,6 +1,6 @@
 import aim { Learner, Point, Rect, Settings, Target }
 import random
-import ./helpers { key, keyboard, on_row, row, scattered, selected_at }
+import ./helpers { is_on, key, keyboard, on_row, row, scattered, selected_at }
 
 test "a new learner selects the key that a tap is drawn on, even in its corners" {
   keys = keyboard()
@@ -27,8 +27,8 @@ test "a new learner goes by the drawn edges of any layout, on them and a hair to
     for across in around([x, x + width, x + 1.0]) {
       for down in around([y, y + height, y + 1.0]) {
         point = Point { x: across, y: down }
-        if targets.any(other => is_on(other.bounds, point, 0.49)) { continue }
-        top = targets.first_where(other => is_on(other.bounds, point, 0.0)) else continue
+        if targets.any(other => is_on(other, point, inset: 0.49)) { continue }
+        top = targets.first_where(other => is_on(other, point)) else continue
         expect selected_at(learner, point) == if top.is_enabled { top.id } else { none }
       }
     }
@@ -38,13 +38,6 @@ test "a new learner goes by the drawn edges of any layout, on them and a hair to
 // Each of these numbers, and the floats that are next to it.
 fn around(edges: [F64]) -> List<F64> {
   edges.flat_map(edge => [edge.nextafter(-1e9), edge, edge.nextafter(1e9)])
-}
-
-// Whether a point is on a rectangle, less this fraction of it at each edge.
-fn is_on(rect: Rect, point: Point, inset: F64) -> Bool {
-  Rect { x, y, width, height } = rect
-  x + inset * width <= point.x <= x + (1.0 - inset) * width
-    and y + inset * height <= point.y <= y + (1.0 - inset) * height
 }
 
 test "a tap that's too near an edge for its distance to be squared is still on its own side" {

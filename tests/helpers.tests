@@ -1,4 +1,4 @@
-import aim { Choice, Hand, Learner, Point, Rect, Settings, Target }
+import aim { Choice, Hand, Learner, Point, Rect, Settings, TapId, Target }
 import random { Rng }
 
 pub const phone = Rect { x: 0.0, y: 0.0, width: 360.0, height: 720.0 }
@@ -85,6 +85,11 @@ pub fn on_phone(targets: [Target], settings: Settings = Settings {}) -> Learner 
   learner
 }
 
+// Runs the test once with no screen, and again on the phone.
+pub fn off_and_on_phone(targets: [Target]) -> Learner {
+  if each(false, true) { on_phone(targets) } else { Learner(targets) }
+}
+
 // How many taps have taught each zone of the phone, in reading order.
 pub fn zone_taps(learner: Learner, hand: Hand = :right) -> List<Int> {
   List.filled_by(9, at => {
@@ -150,4 +155,16 @@ pub fn summary(choice: Choice) -> Text {
   selected = choice.selected.map(winner => "{winner.id} {winner.likelihood.to_fixed(3)}")
   rivals = choice.runners_up.map(rival => ", {rival.id} {rival.likelihood.to_fixed(3)}")
   (selected else "nothing") + rivals.join("") + if choice.is_close { ", close" } else { "" }
+}
+
+// Whether a point is on a target, less this fraction of it at each edge.
+pub fn is_on(target: Target, point: Point, inset: F64 = 0.0) -> Bool {
+  Rect { x, y, width, height } = target.bounds
+  x + inset * width <= point.x <= x + (1.0 - inset) * width
+    and y + inset * height <= point.y <= y + (1.0 - inset) * height
+}
+
+// The right hand taps here.
+pub fn press(edit learner: Learner, x: F64, y: F64, now: Duration) -> TapId {
+  learner.tap(Point { x, y }, now, :right).id
 }

@@ -2,7 +2,9 @@
 
 import aim { Learner, Point, Rect, Settings, Target }
 import random { Rng }
-import ./helpers { Facing, any_facing, between, key, phone, selected_at, spot, tap_by_turns }
+import ./helpers {
+  Facing, any_facing, between, key, off_and_on_phone, phone, selected_at, spot, tap_by_turns,
+}
 
 fn three_rows(facing: Facing) -> List<Target> {
   List.filled_by(3, at => facing.box("row{at}", 0.0, 44.0 * F64(at), 360.0, 44.0))
@@ -12,16 +14,9 @@ fn each_facing() -> Facing {
   Facing { is_mirrored: false, is_transposed: each(false, true) }
 }
 
-// With no screen, and then on the phone.
-fn each_learner(targets: [Target]) -> Learner {
-  var learner = Learner(targets)
-  if each(false, true) { learner.set_screen(phone) }
-  learner
-}
-
 test "pressing a row at one end doesn't give its other end to the rows above and below" {
   facing = each_facing()
-  var learner = each_learner(three_rows(facing))
+  var learner = off_and_on_phone(three_rows(facing))
   tap_by_turns(edit learner, [facing.spot(330.0, 74.0), facing.spot(330.0, 58.0)], 100, :right)
   for y in [60.0, 66.0, 72.0] {
     choice = learner.choose(facing.spot(30.0, y), :right)
@@ -31,7 +26,7 @@ test "pressing a row at one end doesn't give its other end to the rows above and
 
 test "someone who lands low at one end of a row is helped all along it" {
   facing = each_facing()
-  var learner = each_learner(three_rows(facing))
+  var learner = off_and_on_phone(three_rows(facing))
   tap_by_turns(edit learner, [facing.spot(330.0, 82.0), facing.spot(330.0, 74.0)], 100, :right)
   for x in [330.0, 30.0] {
     expect selected_at(learner, facing.spot(x, 90.0), :right) == "row1"
@@ -85,7 +80,7 @@ test "where I press along each row makes no difference to any choice among them"
 
 test "pressing a row at one end doesn't give its other end to the star beside it" {
   facing = each_facing()
-  var learner = each_learner([
+  var learner = off_and_on_phone([
     facing.box("row", 0.0, 0.0, 316.0, 44.0),
     facing.box("star", 316.0, 0.0, 44.0, 44.0),
   ])
@@ -96,7 +91,7 @@ test "pressing a row at one end doesn't give its other end to the star beside it
 
 test "pressing a row's label gives the buttons under it no offset" {
   facing = each_facing()
-  var learner = each_learner([
+  var learner = off_and_on_phone([
     facing.box("row", 0.0, 0.0, 130.0, 32.0),
     facing.box("reply", 0.0, 32.0, 40.0, 40.0),
     facing.box("delete", 40.0, 32.0, 40.0, 40.0),

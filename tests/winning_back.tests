@@ -1,16 +1,10 @@
 // Corrections win back what misses gave to a neighbor.
 
-import aim { Learner, Point, Rect, Settings, Target }
+import aim { Learner, Point, Settings, Target }
 import random { Rng }
 import ./helpers {
-  key, middle_of, on_phone, on_row, one_off, phone, row, scattered, selected_at, somewhere_near,
-  spot, summary, tap_by_turns,
-}
-
-// With no screen, and then on the phone.
-fn maybe_on_phone(take learner: Learner) -> Learner {
-  if each(false, true) { learner.set_screen(phone) }
-  learner
+  is_on, key, middle_of, off_and_on_phone, on_phone, on_row, one_off, phone, row, scattered,
+  selected_at, somewhere_near, spot, summary, tap_by_turns,
 }
 
 // Taps a point, and returns whether that selected some other target than the one that's wanted. If
@@ -30,7 +24,7 @@ fn needs_correcting(
 }
 
 test "corrections win back the part of a button that misses gave to its neighbor" {
-  expect_a_to_come_back(maybe_on_phone(Learner(row("ab"))))
+  expect_a_to_come_back(off_and_on_phone(row("ab")))
 }
 
 test "they do for a one-off button too, if there's a zone to count them" {
@@ -69,7 +63,7 @@ fn aim_at_middle(edit rng: Rng) -> Point {
 test "someone who aims true at one button, and corrects four misses in five, misses under 3%" {
   set_time_limit(120s)
   buttons = [key("left", 100.0, 300.0), key("middle", 140.0, 300.0), key("right", 180.0, 300.0)]
-  var learner = maybe_on_phone(Learner(buttons)), rng = random.new(each(0..5)), wrong = 0
+  var learner = off_and_on_phone(buttons), rng = random.new(each(0..5)), wrong = 0
   for number in 1..=10_000 {
     now = 5s * number
     tap = learner.tap(aim_at_middle(edit rng), now, :right)
@@ -151,11 +145,11 @@ test "in any layout, a spot that I keep correcting to the target it's drawn on c
   // This is a spot that learning has taken from its target, if there's one to be found.
   tries = List.filled_by(40, _ => somewhere_near(edit rng, targets))
   lost = tries.first_where(point => {
-    targets.any(target => is_drawn_at(target, point))
+    targets.any(target => is_on(target, point))
       and selected_at(learner, point, :right) != selected_at(fresh, point)
   }) else return
 
-  wanted = targets.first_where(target => is_drawn_at(target, lost)) else panic("it's on a target")
+  wanted = targets.first_where(target => is_on(target, lost)) else panic("it's on a target")
 
   // Most taps are elsewhere on the target, so the corrections hardly move its curve.
   for round in 0..150 {
@@ -173,9 +167,4 @@ test "in any layout, a spot that I keep correcting to the target it's drawn on c
 
   // It may take a correction for each tap that the neighbor remembers, and ten more.
   expect losses <= 110
-}
-
-fn is_drawn_at(target: Target, point: Point) -> Bool {
-  Rect { x, y, width, height } = target.bounds
-  x <= point.x <= x + width and y <= point.y <= y + height
 }

@@ -3,12 +3,8 @@
 import aim { BadScreen, Hand, Learner, NoScreen, Point, Rect, Settings, Target }
 import random
 import ./helpers {
-  any_facing, between, box, correct_a_slip, expect_zone, key, on_phone, on_row, phone,
+  any_facing, between, box, correct_a_slip, expect_zone, key, on_phone, on_row, phone, press,
   reply_and_delete, selected_at, spot, tap_by_turns, zone_taps,
-}
-
-fn press(edit learner: Learner, x: F64, y: F64, now: Duration) {
-  _ = learner.tap(Point { x, y }, now, :right)
 }
 
 test "a screen is refused just if a target with its bounds would be" {
@@ -43,7 +39,7 @@ test "a new screen teaches nothing, and leaves windows and pairings alone" {
 
 test "a tap teaches its hand's zone once its window has passed" {
   var learner = on_phone(reply_and_delete)
-  press(edit learner, 110.0, 20.0, 0s)
+  _ = press(edit learner, 110.0, 20.0, 0s)
   learner.settle(3s)
   expect_zone(learner, 10.0, 10.0, taps: 0, offset: (0.0, 0.0))
 
@@ -79,9 +75,9 @@ test "a long side teaches a zone nothing in its direction" {
     box("card", 0.0, 500.0, 360.0, 200.0),
   ])
 
-  press(edit learner, 40.0, 334.0, 0s)
-  press(edit learner, 186.0, 440.0, 1s)
-  press(edit learner, 40.0, 520.0, 2s)
+  _ = press(edit learner, 40.0, 334.0, 0s)
+  _ = press(edit learner, 186.0, 440.0, 1s)
+  _ = press(edit learner, 40.0, 520.0, 2s)
   learner.settle(3500ms)
   expect_zone(learner, 180.0, 360.0, taps: 1, offset: (0.0, 12.0))
 
@@ -138,7 +134,7 @@ test "on any screen, where I press along a long side gives a new button no offse
 
 test "a wide screen has its own zones, and distances scale with the shorter side" {
   var learner = on_phone(reply_and_delete)
-  press(edit learner, 110.0, 20.0, 0s)
+  _ = press(edit learner, 110.0, 20.0, 0s)
   learner.set_screen(Rect { x: 0.0, y: 0.0, width: 720.0, height: 360.0 })
   learner.settle(4s)
   expect_zone(learner, 10.0, 10.0, taps: 0, offset: (0.0, 0.0))
@@ -154,7 +150,7 @@ test "a tap from before there was a screen teaches no zone, even as a correction
   expect learner.zone_habit(on_row(10.0), :right) fails NoScreen {}
   expect learner.undo(learner.tap(on_row(121.0), 0s, :right).id, 1s)
   learner.set_screen(phone)
-  press(edit learner, 115.0, 20.0, 2s)
+  _ = press(edit learner, 115.0, 20.0, 2s)
   learner.settle(10s)
   expect learner.habit("reply", :right).taps == 2
   expect_zone(learner, 10.0, 10.0, taps: 1, offset: (15.0, 0.0))
@@ -164,7 +160,7 @@ test "a change of layout keeps the screen, and each tap teaches the zone that it
   var learner = on_phone(reply_and_delete)
   expect learner.undo(learner.tap(on_row(121.0), 0s, :right).id, 1s)
   learner.set_layout([key("reply", 280.0, 600.0)])
-  press(edit learner, 303.0, 616.0, 2s)
+  _ = press(edit learner, 303.0, 616.0, 2s)
   learner.set_layout([])
   learner.settle(10s)
   expect_zone(learner, 10.0, 10.0, taps: 1, offset: (21.0, 0.0))
@@ -174,12 +170,12 @@ test "a change of layout keeps the screen, and each tap teaches the zone that it
 test "a zone's older taps fade, but only in a direction that new ones teach" {
   targets = [key("key", 160.0), box("row", 0.0, 100.0, 360.0, 40.0)]
   var learner = on_phone(targets, Settings { memory: 2 })
-  for _ in 0..50 { press(edit learner, 188.0, 28.0, 0s) }
-  for _ in 0..2 { press(edit learner, 10.0, 112.0, 0s) }
+  for _ in 0..50 { _ = press(edit learner, 188.0, 28.0, 0s) }
+  for _ in 0..2 { _ = press(edit learner, 10.0, 112.0, 0s) }
   learner.settle(10s)
   expect_zone(learner, 180.0, 10.0, taps: 52, offset: (8.0, -4.0))
 
-  press(edit learner, 176.0, 20.0, 10s)
+  _ = press(edit learner, 176.0, 20.0, 10s)
   learner.settle(20s)
   expect_zone(learner, 180.0, 10.0, taps: 53, offset: (2.0, -2.0))
 }
