@@ -137,7 +137,7 @@ test "a miss that opens the wrong screen is corrected after coming back" {
 }
 
 // A tap on the edge of delete is undone at 1s, and followed by one on reply in the upper layout.
-fn after_redo(first_layout: [Target], redo_at: Duration = 2s) -> Learner {
+fn after_change_and_redo(first_layout: [Target], redo_at: Duration = 2s) -> Learner {
   var learner = Learner(first_layout)
   expect learner.undo(press(edit learner, 41.0, 20.0, 0s), 1s)
   learner.set_layout(upper)
@@ -147,23 +147,25 @@ fn after_redo(first_layout: [Target], redo_at: Duration = 2s) -> Learner {
 }
 
 test "a redo on a target that was far from the miss, or not there, is a change of mind" {
-  learner = after_redo(if each(true, false) { [key("reply", 200.0), upper[1]] } else { [upper[1]] })
+  learner = after_change_and_redo(
+    if each(true, false) { [key("reply", 200.0), upper[1]] } else { [upper[1]] }
+  )
   expect_reply(learner, taps: 1, corrections: 0, offset_x: 3.0)
   expect taps_on(learner, "delete") == 0
 }
 
 test "a correction is measured by the size that its target had" {
   // The miss was 41 from the middle of a target that was 80 wide.
-  learner = after_redo([key("reply", -40.0, 0.0, 80.0), upper[1]])
+  learner = after_change_and_redo([key("reply", -40.0, 0.0, 80.0), upper[1]])
   expect_reply(learner, taps: 2, corrections: 1, offset_x: (41.0 / 2.0 + 15.0) / 6.0)
 }
 
 test "a miss can have been meant for a target that was disabled then" {
-  learner = after_redo([Target { ..upper[0], is_enabled: false }, upper[1]])
+  learner = after_change_and_redo([Target { ..upper[0], is_enabled: false }, upper[1]])
   expect_reply(learner, taps: 2, corrections: 1, offset_x: 6.0)
 }
 
 test "a change of layout neither ends the redo window nor extends it" {
-  expect after_redo(upper, 4s).habit("reply", :right).corrections == 1
-  expect after_redo(upper, 4s + 1us).habit("reply", :right).corrections == 0
+  expect after_change_and_redo(upper, 4s).habit("reply", :right).corrections == 1
+  expect after_change_and_redo(upper, 4s + 1us).habit("reply", :right).corrections == 0
 }

@@ -18,7 +18,7 @@ test "a miss that's undone and redone teaches the intended target, once the redo
 }
 
 // The taps that have taught each key, after one tap is undone at 1s and followed by another.
-fn after_redo(first: F64, second: F64, redo_at: Duration = 2s) -> List<Int> {
+fn taught_after_redo(first: F64, second: F64, redo_at: Duration = 2s) -> List<Int> {
   var learner = Learner(row("abcd"), Settings { redo_window: 2s })
   _ = learner.undo(learner.tap(on_row(first), 0s).id, 1s)
   _ = learner.tap(on_row(second), redo_at)
@@ -27,19 +27,21 @@ fn after_redo(first: F64, second: F64, redo_at: Duration = 2s) -> List<Int> {
 }
 
 test "a slow redo isn't a correction" {
-  expect after_redo(slip, 20.0, 3s) == [2, 0, 0, 0]
-  expect after_redo(slip, 20.0, 3s + 1us) == [1, 0, 0, 0]
+  expect taught_after_redo(slip, 20.0, 3s) == [2, 0, 0, 0]
+  expect taught_after_redo(slip, 20.0, 3s + 1us) == [1, 0, 0, 0]
 }
 
 test "a redo on a distant target isn't a correction" {
-  expect after_redo(slip, 100.0) == [0, 0, 1, 0]
+  expect taught_after_redo(slip, 100.0) == [0, 0, 1, 0]
 }
 
 test "a tap that was squarely on its target isn't a miss" {
-  expect after_redo(52.0, 20.0) == [1, 0, 0, 0]
+  expect taught_after_redo(52.0, 20.0) == [1, 0, 0, 0]
 }
 
-test "a redo on the same target teaches it once" { expect after_redo(slip, 60.0) == [0, 1, 0, 0] }
+test "a redo on the same target teaches it once" {
+  expect taught_after_redo(slip, 60.0) == [0, 1, 0, 0]
+}
 
 test "a redo that's undone too corrects nothing" {
   var learner = Learner(row("abcd"))

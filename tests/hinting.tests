@@ -8,7 +8,7 @@ import ./helpers { key, on_phone, on_row, one_off, row, scattered, somewhere_nea
 const apart: List<Target> = [key("a", 0.0), key("b", 50.0)]
 
 // The keys a and b touch at 40, and the right hand has tapped the middle of each.
-fn practiced() -> Learner {
+fn after_true_taps() -> Learner {
   var learner = Learner(row("ab"))
   _ = learner.tap(on_row(20.0), 0s, :right)
   _ = learner.tap(on_row(60.0), 1s, :right)
@@ -46,7 +46,7 @@ test "the runners-up are in order of their hinted likelihoods" {
 }
 
 test "a tap just over the edge of an expected target would select it, for that call alone" {
-  learner = practiced()
+  learner = after_true_taps()
   saved = learner.save()
   first = learner.choose(on_row(41.0), :right)
   expect summary(first) == "b 0.608, a 0.392, close"
@@ -56,7 +56,7 @@ test "a tap just over the edge of an expected target would select it, for that c
 }
 
 test "until a hand has taught something, a hint changes the likelihoods but not the drawn edges" {
-  learner = each(Learner(row("ab")), practiced())
+  learner = each(Learner(row("ab")), after_true_taps())
   expect summary(learner.choose(on_row(41.0), :left, ["a"])) == "b 0.230, a 0.770, close"
 }
 
@@ -79,7 +79,7 @@ test "one tap on a far target, or in a far zone, lets a hint move the drawn edge
 }
 
 test "a hint doesn't take a tap from a protected center" {
-  var learner = practiced()
+  var learner = after_true_taps()
   learner.set_layout([key("a", 0.0), key("b", 21.0)])
   choice = learner.choose(on_row(31.0), :right, ["a"])
   expect choice.selected?.id == "b" and not choice.is_close
@@ -87,13 +87,13 @@ test "a hint doesn't take a tap from a protected center" {
 }
 
 test "a hint doesn't lengthen a target's reach" {
-  learner = practiced()
+  learner = after_true_taps()
   expect summary(learner.choose(on_row(70.1), :right, ["a"])) == "b 1.000"
   expect summary(learner.choose(on_row(each(-30.1, F64.nan())), :right, ["a"])) == "nothing"
 }
 
 test "a disabled target is weighed like any other, but is never returned" {
-  var learner = practiced()
+  var learner = after_true_taps()
   learner.set_enabled("a", false)
   expect summary(learner.choose(on_row(41.0), :right, ["a"])) == "nothing, b 0.237"
   expect summary(learner.choose(on_row(39.0), :right, ["b"])) == "b 0.763"
@@ -106,14 +106,14 @@ fn counts(learner: Learner, id: Str) -> (Int, Int) {
 }
 
 test "a tap with a hint teaches the target that it selected" {
-  var learner = practiced()
+  var learner = after_true_taps()
   expect learner.tap(on_row(41.0), 10s, :right, ["a"]).choice.selected?.id == "a"
   learner.settle(20s)
   expect counts(learner, "a") == (2, 0) and counts(learner, "b") == (1, 0)
 }
 
 test "a tap that a hint led astray is undone and corrected like any other" {
-  var learner = practiced()
+  var learner = after_true_taps()
   slip = learner.tap(on_row(41.0), 10s, :right, ["a"])
   expect learner.undo(slip.id, 11s)
   expect learner.tap(on_row(55.0), 12s, :right).choice.selected?.id == "b"
@@ -122,7 +122,7 @@ test "a tap that a hint led astray is undone and corrected like any other" {
 }
 
 test "a tap's hint isn't kept for the next tap, or saved" {
-  var hinted = practiced(), plain = practiced()
+  var hinted = after_true_taps(), plain = after_true_taps()
   _ = hinted.tap(on_row(39.0), 10s, :right, ["a", "z"])
   _ = plain.tap(on_row(39.0), 10s, :right)
   expect hinted.tap(on_row(41.0), 11s, :right) == plain.tap(on_row(41.0), 11s, :right)

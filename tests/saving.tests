@@ -4,14 +4,14 @@ import ./helpers {
   tap_by_turns, taught, zone_taps,
 }
 
-fn practiced() -> Learner {
+fn with_habits() -> Learner {
   var learner = Learner(row("ab"))
   tap_by_turns(edit learner, along_row([28.3, 31.7, 66.1]), 60)
   learner
 }
 
 test "a loaded learner chooses exactly as the saved one did" {
-  original = practiced()
+  original = with_habits()
   var restored = Learner(row("ab"))
   restored.load(original.save())
   for x in -30..110 {
@@ -20,7 +20,7 @@ test "a loaded learner chooses exactly as the saved one did" {
 }
 
 test "a profile follows its target to a new place and size, and keeps the targets that are gone" {
-  original = practiced()
+  original = with_habits()
   bounds = Rect { x: 500.0, y: 0.0, width: 80.0, height: 80.0 }
   var zoomed = Learner([Target { id: "a", bounds }])
   zoomed.load(original.save())
@@ -65,7 +65,7 @@ test "a damaged profile is refused, and changes nothing" {
     sample.replace(`"taps":4`, `"taps":9223372036854775807`),
   )
 
-  var learner = practiced()
+  var learner = with_habits()
   expect learner.load(damaged) fails BadProfile { .. }
   expect taught(learner, "ab") == [40, 20]
 }
@@ -92,9 +92,9 @@ test "numbers that are just past a limit are refused, on either axis" {
     (4.0, 6.0, 64.01),
   )
 
-  var learner = practiced()
+  var learner = with_habits()
   expect learner.load(with_axis(weight, mean, variance)) fails BadProfile { .. }
-  expect learner.save() == practiced().save()
+  expect learner.save() == with_habits().save()
 }
 
 test "numbers that are just at a limit load, and give sound likelihoods" {
@@ -113,7 +113,7 @@ test "there can be as many corrections as taps, and no fewer than none" {
 }
 
 test "a load replaces what was learned, and taps that were still held teach afterward" {
-  var learner = practiced()
+  var learner = with_habits()
   _ = learner.tap(on_row(20.0), 1h)
   learner.load(sample)
   expect taught(learner, "ab") == [4, 0]

@@ -8,12 +8,12 @@ const letters = ["a", "b", "c"]
 const undo_ms = 3000
 const redo_ms = 2000
 
-// Each screen is a row of keys that are 40 high, and lies between 0 and 190.
-type Screen = usual | scrolled | shuffled | wide_b | undo_only
+// Each layout is a row of keys that are 40 high, and lies between 0 and 190.
+type Layout = usual | scrolled | shuffled | wide_b | undo_only
 data ModelKey { id: Text, middle: Int, width: Int = 40 }
 
-fn keys_on(screen: Screen) -> List<ModelKey> {
-  middles: List<(Text, Int)> = match screen {
+fn keys_on(layout: Layout) -> List<ModelKey> {
+  middles: List<(Text, Int)> = match layout {
     :usual => [("a", 20), ("b", 60), ("c", 100), ("undo", 140)]
     :scrolled => [("a", 50), ("b", 90), ("c", 130), ("undo", 170)]
     :shuffled => [("c", 20), ("a", 60), ("undo", 100), ("b", 140)]
@@ -22,45 +22,45 @@ fn keys_on(screen: Screen) -> List<ModelKey> {
   }
 
   middles.map(((id, middle)) => {
-    ModelKey { id, middle, width: if screen is :wide_b and id == "b" { 80 } else { 40 } }
+    ModelKey { id, middle, width: if layout is :wide_b and id == "b" { 80 } else { 40 } }
   })
 }
 
-fn targets_on(screen: Screen, one_off: Text? = none) -> List<Target> {
-  keys_on(screen).map(drawn => {
+fn targets_on(layout: Layout, one_off: Text? = none) -> List<Target> {
+  keys_on(layout).map(drawn => {
     target = key(drawn.id, F64(drawn.middle - drawn.width / 2), width: F64(drawn.width))
     Target { ..target, is_undo_key: drawn.id == "undo", is_one_off: one_off == drawn.id }
   })
 }
 
-fn Screen.find(self, id: Str) -> ModelKey? { keys_on(self).first_where(drawn => drawn.id == id) }
+fn Layout.find(self, id: Str) -> ModelKey? { keys_on(self).first_where(drawn => drawn.id == id) }
 
-fn Screen.reaches(self, id: Str, x: Int) -> Bool {
+fn Layout.reaches(self, id: Str, x: Int) -> Bool {
   @find(id) is some(drawn) and (x - drawn.middle).abs() <= drawn.width / 2 + 30
 }
 
-fn Screen.protects(self, id: Str, x: Int) -> Bool {
+fn Layout.protects(self, id: Str, x: Int) -> Bool {
   @find(id) is some(drawn) and (x - drawn.middle).abs() <= drawn.width / 4
 }
 
 // What `set_screen` is given. Every key is too long to teach a zone on the watch, and the wide b is
 // on all but the tablet.
-table Display | left: Int | top: Int | width: Int | height: Int {
-  phone       | 0         | 0        | 180        | 360
-  turned      | 30        | -100     | 360        | 180
-  tablet      | -180      | -460     | 360        | 720
-  watch       | 0         | 0        | 150        | 150
+table Screen | left: Int | top: Int | width: Int | height: Int {
+  phone      | 0         | 0        | 180        | 360
+  turned     | 30        | -100     | 360        | 180
+  tablet     | -180      | -460     | 360        | 720
+  watch      | 0         | 0        | 150        | 150
 }
 
-fn Display.bounds(self) -> Rect {
+fn Screen.bounds(self) -> Rect {
   Rect { x: F64(@left), y: F64(@top), width: F64(@width), height: F64(@height) }
 }
 
-fn Display.shorter_side(self) -> Int { min(@width, @height) }
+fn Screen.shorter_side(self) -> Int { min(@width, @height) }
 
 // The zone that holds a point on the row, as whether it's on a wide screen and its place in reading
 // order.
-fn Display.zone_at(self, x: Int) -> (Bool, Int) {
+fn Screen.zone_at(self, x: Int) -> (Bool, Int) {
   across = (3 * (x - @left)).floor_div(@width).clamp(0, 2)
   down = (3 * (20 - @top)).floor_div(@height).clamp(0, 2)
   (@width > @height, 3 * down + across)
@@ -75,7 +75,7 @@ table Pause | ms: Int {
 }
 
 // `undo` counts back from the latest tap. `mark` makes one key one-off, or none.
-type Action = tap(Spot, Hand) | undo(u8) | toggle_b | show(Screen) | mark(u8) | resize(Display)
+type Action = tap(Spot, Hand) | undo(u8) | toggle_b | show(Layout) | mark(u8) | resize(Screen)
 
 // The low bits of `expected` say which keys are in a tap's hint. The model never sees a hint.
 data Step { pause: Pause, action: Action, expected: u8 = 0 }
@@ -94,8 +94,8 @@ data ModelTap {
   x: Int,
   hand: Hand,
   at: Int,
-  screen: Screen,
-  display: Display?,
+  layout: Layout,
+  screen: Screen?,
   one_off: Text?,
   selected: Text?,
   undone_at: Int? = none,
@@ -106,13 +106,13 @@ data ModelTap {
 fn was_meant_for(tap: ModelTap, letter: Str) -> Bool {
   selected = tap.selected else return false
   selected != letter
-    and tap.screen.reaches(letter, tap.x)
-    and not tap.screen.protects(selected, tap.x)
+    and tap.layout.reaches(letter, tap.x)
+    and not tap.layout.protects(selected, tap.x)
 }
 
 // Where a tap landed from the middle of a key, as a fraction of the width that the key had then.
 fn miss_from(tap: ModelTap, id: Str) -> F64 {
-  drawn = tap.screen.find(id) else panic("a tap only teaches a key that was on its screen")
+  drawn = tap.layout.find(id) else panic("a tap only teaches a key that was in its layout")
   F64(tap.x - drawn.middle) / F64(drawn.width)
 }
 
@@ -189,17 +189,17 @@ fn expect_same_lessons(learner: Learner, model: Model, now: Int) {
   expect_same_zones(edit alone, model, now)
 }
 
-// `miss` is how far across the tap landed, as a fraction of its display's shorter side.
+// `miss` is how far across the tap landed, as a fraction of its screen's shorter side.
 data ZoneTap { hand: Hand, zone: (Bool, Int), miss: F64? }
 
 fn Model.zone_taps(self, now: Int) -> List<ZoneTap> {
   @taps.filter_map(tap => {
-    display = try tap.display
-    drawn = try tap.screen.find(try @pupil(tap, now))
-    unit = display.shorter_side()
+    screen = try tap.screen
+    drawn = try tap.layout.find(try @pupil(tap, now))
+    unit = screen.shorter_side()
     if 4 * min(drawn.width, 40) > unit { return none }
     miss = if 4 * drawn.width > unit { none } else { some(F64(tap.x - drawn.middle) / F64(unit)) }
-    ZoneTap { hand: tap.hand, zone: display.zone_at(drawn.middle), miss }
+    ZoneTap { hand: tap.hand, zone: screen.zone_at(drawn.middle), miss }
   })
 }
 
@@ -229,9 +229,9 @@ fn play(steps: [Step]) -> Learner {
     memory: Int.max_value(),
   }
 
-  var screen = Screen.usual, learner = Learner(targets_on(screen), settings)
+  var layout = Layout.usual, learner = Learner(targets_on(layout), settings)
   var model = Model {}, now = 0, is_b_enabled = true
-  var display: Display? = none, one_off: Text? = none
+  var screen: Screen? = none, one_off: Text? = none
   for step in steps {
     now += step.pause.ms
     match step.action {
@@ -240,15 +240,15 @@ fn play(steps: [Step]) -> Learner {
         selected = tap.choice.selected?.id
         expect model.taps.all(earlier => earlier.id != tap.id)
         for id in letters {
-          if not screen.reaches(id, x) { expect selected != id }
+          if not layout.reaches(id, x) { expect selected != id }
           if id == "b" and not is_b_enabled {
             expect selected != id and tap.choice.runners_up.all(rival => rival.id != id)
-          } else if screen.protects(id, x) {
+          } else if layout.protects(id, x) {
             expect selected == id
           }
         }
 
-        model.tap(ModelTap { id: tap.id, x, hand, at: now, screen, display, one_off, selected })
+        model.tap(ModelTap { id: tap.id, x, hand, at: now, layout, screen, one_off, selected })
       }
       :undo(back) => {
         at = model.taps.size - 1 - Int(back % 3)
@@ -256,28 +256,28 @@ fn play(steps: [Step]) -> Learner {
         expect learner.undo(model.taps[at].id, 1ms * now) == model.undo(at, now)
       }
       :toggle_b => {
-        if screen.find("b") is none { continue }
+        if layout.find("b") is none { continue }
         is_b_enabled = not is_b_enabled
         learner.set_enabled("b", is_b_enabled)
         learner.settle(1ms * now)
       }
       :show(next) => {
         saved = learner.save()
-        screen = next
+        layout = next
         is_b_enabled = true
-        learner.set_layout(targets_on(screen, one_off))
+        learner.set_layout(targets_on(layout, one_off))
         expect learner.save() == saved
         learner.settle(1ms * now)
       }
       :mark(which) => {
         one_off = ["a", "b", "c", "undo"].get(Int(which % 5)).map(id => "{id}")
         is_b_enabled = true
-        learner.set_layout(targets_on(screen, one_off))
+        learner.set_layout(targets_on(layout, one_off))
         learner.settle(1ms * now)
       }
       :resize(next) => {
         saved = learner.save()
-        display = next
+        screen = next
         learner.set_screen(next.bounds())
         expect learner.save() == saved
         learner.settle(1ms * now)
@@ -298,11 +298,11 @@ test "each tap teaches what the model says, when the model says" (steps: List<St
 test "the same holds in a long session with many corrections" {
   set_time_limit(120s)
   var rng = random.new(each(0..10))
-  (does_screen_change, has_hints) = each((false, false), (true, false), (true, true))
+  (does_layout_change, has_hints) = each((false, false), (true, false), (true, true))
   steps = List.filled_by(1000, _ => {
     pause = Pause.all[rng.weighted([4.0, 3.0, 1.0]) else panic("the weights are positive")]
-    if does_screen_change and rng.chance(0.2) {
-      return Step { pause, action: :show(Screen.all[rng.below(Screen.all.size)]) }
+    if does_layout_change and rng.chance(0.2) {
+      return Step { pause, action: :show(Layout.all[rng.below(Layout.all.size)]) }
     }
 
     action: Action = match rng.below(20) {
@@ -319,7 +319,7 @@ test "the same holds in a long session with many corrections" {
   expect letters.sum(id => learner.habit(id, :right).corrections) > 0
 }
 
-test "the same holds when the display and the marks change between a slip and its redo" {
+test "the same holds when the screen and the marks change between a slip and its redo" {
   set_time_limit(120s)
   var rng = random.new(each(0..10)), steps = List<Step>()
   for _ in 0..100 {
@@ -342,8 +342,8 @@ test "the same holds when the display and the marks change between a slip and it
 
 fn any_change(edit rng: Rng) -> Action {
   match rng.below(3) {
-    0 => :resize(Display.all[rng.below(Display.all.size)])
+    0 => :resize(Screen.all[rng.below(Screen.all.size)])
     1 => :mark(u8(rng.below(5)))
-    else => :show(if rng.chance(0.5) { :usual } else { Screen.all[rng.below(Screen.all.size)] })
+    else => :show(if rng.chance(0.5) { :usual } else { Layout.all[rng.below(Layout.all.size)] })
   }
 }

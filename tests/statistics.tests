@@ -21,7 +21,7 @@ fn length(rect: Rect, axis: Axis) -> F64 {
 
 fn shorter_side(rect: Rect) -> F64 { min(rect.width, rect.height) }
 
-fn is_oblong(rect: Rect, axis: Axis) -> Bool { length(rect, axis) > 3.0 * shorter_side(rect) }
+fn is_long(rect: Rect, axis: Axis) -> Bool { length(rect, axis) > 3.0 * shorter_side(rect) }
 
 // How far a point is from a target's middle, in the layout's units.
 fn miss(rect: Rect, point: Point, axis: Axis) -> F64 {
@@ -85,7 +85,7 @@ fn Model.lent_samples(self, from: Target, to: Target, hand: Hand, axis: Axis) ->
   if from.id == to.id or nearness <= 0.0 { return [] }
 
   var samples = @own_samples(from, hand, axis)
-  if is_oblong(from.bounds, axis) and not samples.is_empty() {
+  if is_long(from.bounds, axis) and not samples.is_empty() {
     samples = scattered_around(0.0, weight_of(samples), length(from.bounds, axis))
   }
 
@@ -103,8 +103,8 @@ fn in_zones(screen: Rect, rect: Rect, axis: Axis) -> F64 {
   (start(rect, axis) + length(rect, axis) / 2.0 - start(screen, axis)) / length(screen, axis) * 3.0
 }
 
-fn is_long(screen: Rect, rect: Rect, axis: Axis) -> Bool {
-  4.0 * length(rect, axis) > shorter_side(screen) or is_oblong(rect, axis)
+fn is_too_long(screen: Rect, rect: Rect, axis: Axis) -> Bool {
+  4.0 * length(rect, axis) > shorter_side(screen) or is_long(rect, axis)
 }
 
 // A zone is given by its middle, measured in zones.
@@ -127,7 +127,7 @@ fn Model.corrections_for(self, target: Target, hand: Hand) -> Int {
   screen = @screen else return 0
   corrections.count(tap => {
     zone_of(screen, @bounds_for(tap)) == zone_of(screen, target.bounds)
-      and Axis.all.any(axis => not is_long(screen, @bounds_for(tap), axis))
+      and Axis.all.any(axis => not is_too_long(screen, @bounds_for(tap), axis))
   })
 }
 
@@ -136,7 +136,7 @@ fn Model.zone_samples(self, screen: Rect, zone: Point, hand: Hand, axis: Axis) -
   for tap in @accepted {
     bounds = @bounds_for(tap)
     is_in_zone = zone_of(screen, bounds) == zone
-    if not is_in_zone or tap.hand != hand or is_long(screen, bounds, axis) { continue }
+    if not is_in_zone or tap.hand != hand or is_too_long(screen, bounds, axis) { continue }
     samples = limited(samples, F64(@settings.memory - 1))
     samples.push(Sample { weight: 1.0, value: miss(bounds, tap.point, axis) })
   }
@@ -159,7 +159,7 @@ fn Model.consulted_samples(self, target: Target, hand: Hand, axis: Axis) -> List
 
       samples = @zone_samples(screen, zone, hand, axis)
       if samples.is_empty() { continue }
-      lent = if is_long(screen, target.bounds, axis) {
+      lent = if is_too_long(screen, target.bounds, axis) {
         scattered_around(mean_of(samples), weight_of(samples), length(target.bounds, axis))
       } else {
         samples
@@ -241,7 +241,7 @@ fn crossings(a: Rect, b: Rect) -> List<Axis> {
 fn possible_shifts(ours: Rival, theirs: Rival, axis: Axis) -> (F64, F64) {
   bounds = ours.target.bounds
   var parts: List<F64> = [length(bounds, axis), length(theirs.target.bounds, axis)]
-  if is_oblong(bounds, axis) { parts.push(shorter_side(bounds)) }
+  if is_long(bounds, axis) { parts.push(shorter_side(bounds)) }
   room = (length(bounds, axis) - (parts.min() else panic("there are two or three"))) / 2.0
   (ours.curve(axis).offset - room, ours.curve(axis).offset + room)
 }
@@ -269,7 +269,7 @@ fn Model.trail(self, ours: Rival, theirs: Rival, point: Point, smallest_side: F6
 
   farther = @distance_to_showing(ours.target, Point { x, y })
     - @distance_to_showing(theirs.target, Point { x, y })
-  is_on_a_row = ways.any(axis => is_oblong(a, axis))
+  is_on_a_row = ways.any(axis => is_long(a, axis))
   fewer_taps = if is_on_a_row { 0.0 } else { min(ours.across.own_weight, theirs.across.own_weight) }
   by_curves = trail_by_curves(ours, theirs, point, slope)
   learned = (4.0 * slope * farther + fewer_taps * by_curves) / (4.0 + fewer_taps)
@@ -291,8 +291,8 @@ fn trail_by_curves(ours: Rival, theirs: Rival, point: Point, slope: F64) -> F64 
   (a, b) = (ours.target.bounds, theirs.target.bounds)
   ways = crossings(a, b)
   Axis.all.sum(axis => {
-    is_flat = not ways.has(axis)
-      and (alongside(a, b, axis) > 0.8 or is_oblong(a, axis) or is_oblong(b, axis))
+    is_flat =
+      not ways.has(axis) and (alongside(a, b, axis) > 0.8 or is_long(a, axis) or is_long(b, axis))
     costs = [ours, theirs].map(rival => {
       Curve { offset, spread, .. } = rival.curve(axis)
       from_middle = miss(rival.target.bounds, point, axis)
@@ -370,7 +370,7 @@ fn Model.rate(self, point: Point, hand: Hand, hint: [Text]) -> List<Rated> {
 fn Model.has_learned_of(self, hand: Hand) -> Bool {
   @targets.any(target => {
     teaches_zone =
-      @screen is some(screen) and Axis.all.any(axis => not is_long(screen, target.bounds, axis))
+      @screen is some(screen) and Axis.all.any(axis => not is_too_long(screen, target.bounds, axis))
 
     (teaches_zone or not target.is_one_off)
       and @accepted.any(tap => tap.target == target.id and tap.hand == hand)
