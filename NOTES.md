@@ -23,7 +23,6 @@ tap's hint says.
 These are the ones that neither SPEC.md nor README.md gives.
 
 ### Layouts and choices
-- A position is within 1e9 of 0, and a side is from 1e-6 to 1e9. `reach` is at most 4.
 - A reach is a rectangle, so "farther away" is measured across and down, and not on the diagonal.
 - A protected center includes its edges, so two centers may not even touch, whether or not their
   targets are enabled. A tap in one still gets the learned likelihoods, weighed by any hint, so a
@@ -36,8 +35,7 @@ These are the ones that neither SPEC.md nor README.md gives.
 - A tap at a NaN or an infinity selects nothing. A point with a NaN is in no zone, and reports no taps.
 
 ### Undos and corrections
-- Both windows include their last instant. Timestamps are used as given, even out of order.
-- An undo after the undo window doesn't take back what the tap taught.
+- Both windows include their last instant.
 - The next tap after an undo is the redo of the tap that was undone last. Of several undone at the
   same time, the earliest goes first. A tap that selects nothing is never taken for a redo, and nor
   is one on a target that's an undo key at that time. A slip onto an undo key can itself be undone and
@@ -67,8 +65,6 @@ These are the ones that neither SPEC.md nor README.md gives.
   and down. Along a side that's too long to teach a zone, it takes their offset but not their spread.
 - A zone's taps fade in each direction separately, and only when a new tap teaches that direction.
 - A square screen shares its zones with those that are taller than wide.
-- A loaded profile is matched by target id, and scales with each target's size. Ids that the layout
-  lacks are kept for the next save.
 
 ### Boundaries
 - Each pair of targets is weighed apart. Where someone presses along the edge that two targets share
